@@ -1,0 +1,11 @@
+// Sizes in the metric system of ETRTO and ISO 5775, the only one that says which rim a tire fits.
+
+// A metric marking has at most three digits for each measurement.
+pub type Millimeters = Int where 1 <= it <= 999
+
+// A tire's width, and the diameter of the rim where the tire's bead sits.
+pub data TireSize { width: Millimeters, rim: Millimeters } where width < rim
+
+pub fn TireSize.of(width: Millimeters, rim: Millimeters) -> TireSize? {
+  if width < rim { TireSize { width, rim } } else { none }
+}
