@@ -1,0 +1,78 @@
+// Measurements in inches, which keep the notation that they were written in.
+
+import scan { Scanner }
+
+// Four places hold a sixteenth exactly.
+type FourPlaces = Decimal(4)
+
+// From 100 up, a number on a tire is in millimeters.
+pub type Inches = FourPlaces where 0 < it < 100
+
+// A whole number such as the 2 in 26 x 2 could belong to either series, so it's kept apart too.
+pub type Notation = whole | decimal | fractional
+
+// Two measures are equal only if their notations are, since 26 x 1.75 fits a 559 mm rim and
+// 26 x 1 3/4 fits a 571 mm one.
+pub data InchMeasure { notation: Notation, value: Inches }
+
+pub const digits = ascii_set("0123456789")
+
+const units_per_inch = 10_000
+
+pub fn whole(inches: Int) -> InchMeasure? { measure(:whole, inches, 0) }
+
+fn measure(notation: Notation, inches: Int, part: Part) -> InchMeasure? {
+  if not 0 <= inches < 100 { return none }
+  value = try Inches.of(FourPlaces.units(inches * units_per_inch + part))
+  InchMeasure { notation, value }
+}
+
+// Less than an inch, in the units of Inches.
+type Part = Int where 0 <= it < units_per_inch
+
+// Consumes a fractional or decimal measure, or nothing if none comes next.
+pub fn eat_measure(edit scanner: Scanner) -> InchMeasure? {
+  start = scanner
+  if eat_fraction(edit scanner) is some(part) { return measure(:fractional, 0, part) }
+
+  scanner = start
+  if eat_mixed_number(edit scanner) is some(found) { return found }
+
+  scanner = start
+  if eat_decimal(edit scanner) is some(found) { return found }
+
+  scanner = start
+  none
+}
+
+// Tires spell one and three eighths as 1 3/8, 1-3/8, 1.3/8 and 1⅜.
+fn eat_mixed_number(edit scanner: Scanner) -> InchMeasure? {
+  inches = try scanner.eat_while(digits).to_int()
+  if not (scanner.eat("-") or scanner.eat(".")) { scanner.skip_while(" ") }
+  measure(:fractional, inches, try eat_fraction(edit scanner))
+}
+
+const eighths: List<Text> = ["⅛", "¼", "⅜", "½", "⅝", "¾", "⅞"]
+
+// Only a ruler's fractions count, which tells them from a tube's ranges, such as 14/16 or 3/4.5.
+fn eat_fraction(edit scanner: Scanner) -> Part? {
+  for index, symbol in eighths {
+    if scanner.eat(symbol) { return (index + 1) * units_per_inch / 8 }
+  }
+
+  numerator = try scanner.eat_while(digits).to_int()
+  if not scanner.eat("/") { return none }
+  denominator = try scanner.eat_while(digits).to_int()
+  if denominator is not 2 | 4 | 8 | 16 or scanner.eat(".") { return none }
+  if not 0 < numerator < denominator or numerator % 2 == 0 { return none }
+  numerator * units_per_inch / denominator
+}
+
+fn eat_decimal(edit scanner: Scanner) -> InchMeasure? {
+  inches = scanner.eat_while(digits)
+  if inches.is_empty() or not (scanner.eat(".") or scanner.eat(",")) { return none }
+  places = scanner.eat_while(digits)
+  if places.is_empty() { return none }
+  value = try Inches.of(try FourPlaces.read("{inches}.{places}"))
+  InchMeasure { notation: :decimal, value }
+}
