@@ -13,9 +13,7 @@ export fn write_label(size: TireSize) -> Text { "ETRTO {size.width}-{size.rim}" 
 // label keeps its meaning when the table changes.
 export fn read_label(label: [u8]) -> TireSize? {
   (width, rim) = (try label.strip_prefix("ETRTO ")).cut('-')
-  TireSize.of(try read_millimeters(width), try read_millimeters(try rim))
+  TireSize.of(try Millimeters.read(width), try Millimeters.read(try rim))
 }
-
-fn read_millimeters(digits: [u8]) -> Millimeters? { Millimeters.of(try digits.parse_digits(10)) }
 
 pub proof fn label_reads_back(size: TireSize) { claim read_label(write_label(size)) == some(size) }

@@ -3,6 +3,10 @@
 // A metric marking has at most three digits for each measurement.
 pub type Millimeters = Int where 1 <= it <= 999
 
+pub fn Millimeters.read(digits: [u8]) -> Millimeters? {
+  Millimeters.of(try digits.parse_digits(10))
+}
+
 // A tire's width, and the diameter of the rim where the tire's bead sits.
 pub data TireSize { width: Millimeters, rim: Millimeters } where width < rim
 

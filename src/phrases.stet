@@ -1,0 +1,137 @@
+// Splits what a volunteer typed into phrases, one for each marking, and those into tokens.
+
+import scan { Scanner }
+import ./inches { InchMeasure }
+import ./sizes { Millimeters }
+
+// In a French size it's the letter that settles the rim, so 650A, 650B and 650C all differ.
+pub type Letter = a | b | c | d
+
+pub type Token =
+  | number(Millimeters)  // This has no unit, so its place in the marking may make it inches.
+  | millimeters(Millimeters)
+  | inches(InchMeasure)
+  | worn  // A ? stands for a number that can't be read.
+  | letter(Letter)
+  | times
+  | dash
+  | slash
+  | separator
+  | other  // No marking has one of these, so its phrase will be refused.
+
+pub fn Token.as_millimeters(self) -> Millimeters? {
+  if self is :number(value) | :millimeters(value) { value } else { none }
+}
+
+pub fn Token.as_inches(self) -> InchMeasure? {
+  match self {
+    :number(value) => inches.whole(value)
+    :inches(measure) => measure
+    else => none
+  }
+}
+
+fn Token.is_value(self) -> Bool { self is :number(_) | :millimeters(_) | :inches(_) | :worn }
+
+pub data Phrase { text: Text = "", tokens: List<Token> = [] }
+
+pub fn split(text: Str) -> List<Phrase> {
+  words = read_words(text)
+  var phrases = List<Phrase>(), phrase = Phrase {}, is_lone_number = true
+  for at, word in words {
+    // A lone number stays with what follows, since "25 32-622" may be a mistyped 25/32-622.
+    may_end = not is_lone_number and phrase.tokens.last() is not some(:times | :dash | :slash)
+    ends_here = word.token is :separator or (may_end and leads_to_marking(words[at..]))
+    if ends_here {
+      if not phrase.tokens.is_empty() { phrases.push(replace(edit phrase, Phrase {})) }
+      is_lone_number = true
+      if not word.token.is_value() { continue }
+    }
+
+    if word.follows_space and not phrase.tokens.is_empty() { phrase.text.add(" ") }
+    phrase.text.add(word.text)
+    phrase.tokens.push(word.token)
+    if word.token is :times | :dash | :letter(_) { is_lone_number = false }
+  }
+
+  if not phrase.tokens.is_empty() { phrases.push(phrase) }
+  phrases
+}
+
+// Whether these begin with a space or a slash, and then a new marking. After a slash, a number and
+// a letter are the end of a range, as in 700x25/32C.
+fn leads_to_marking(words: [Word]) -> Bool {
+  match words {
+    [first, second, third, ..] if first.token is :slash =>
+      second.token.is_value() and third.token is :times | :dash
+    [first, second, ..] if first.follows_space =>
+      first.token.is_value() and second.token is :times | :dash | :slash | :letter(_)
+    else => false
+  }
+}
+
+type Word { token: Token, text: Text, follows_space: Bool }
+
+fn read_words(text: Str) -> List<Word> {
+  var scanner = scan.new(text), words = List<Word>(), follows_space = false
+  while not scanner.is_at_end() {
+    if eat_filler(edit scanner) {
+      follows_space = true
+      continue
+    }
+
+    start = scanner.offset()
+    token = eat_token(edit scanner)
+    words.push(Word { token, text: scanner.text_since(start), follows_space })
+    follows_space = false
+  }
+
+  words
+}
+
+// No other word is skipped, since one such as "S-6" or "tubular" can change which rim is meant.
+fn eat_filler(edit scanner: Scanner) -> Bool {
+  not scanner.eat_chars_while(char => char != '\n' and char.is_space()).is_empty()
+    or eat_any(edit scanner, ["etrto:", "etrto", "iso:", "iso"])
+}
+
+fn eat_token(edit scanner: Scanner) -> Token {
+  if inches.eat_measure(edit scanner) is some(measure) {
+    _ = eat_inch_mark(edit scanner)
+    return :inches(measure)
+  }
+
+  digits = scanner.eat_while(inches.digits)
+  if digits.is_empty() { return scanner.next().map(symbol) else :other }
+  value = Millimeters.read(digits) else return :other
+  if eat_any(edit scanner, ["mm", " mm"]) { return :millimeters(value) }
+  if not eat_inch_mark(edit scanner) { return :number(value) }
+  :inches(inches.whole(value) else return :other)
+}
+
+table symbol(char: Char) -> Token {
+  'x' or 'X' or '×' or '*'         => :times
+  '-' or '–'                       => :dash
+  '/'                              => :slash
+  '?'                              => :worn
+  'a' or 'A'                       => :letter(:a)
+  'b' or 'B'                       => :letter(:b)
+  'c' or 'C'                       => :letter(:c)
+  'd' or 'D'                       => :letter(:d)
+  ';' or ',' or '(' or ')' or '\n' => :separator
+  else                             => :other
+}
+
+fn eat_inch_mark(edit scanner: Scanner) -> Bool {
+  eat_any(edit scanner, ["\"", "''", "”", "\u{2033}"])
+}
+
+// Consumes the first of the spellings that comes next, in either case.
+fn eat_any(edit scanner: Scanner, spellings: [Str]) -> Bool {
+  for spelling in spellings {
+    next = scanner.rest.first_bytes(spelling.size)
+    if next.equals_no_case_ascii(spelling) { return scanner.eat(next) }
+  }
+
+  false
+}

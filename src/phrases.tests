@@ -1,0 +1,32 @@
+fn phrase_texts(text: Str) -> List<Text> { split(text).map(phrase => phrase.text) }
+
+fn tokens_of(text: Str) -> List<Token> { split(text).flat_map(phrase => phrase.tokens) }
+
+test phrase_texts {
+  " ; () "                        => []
+  "26 x 1 3/8"                    => ["26 x 1 3/8"]
+  "28-622 (700x28C)"              => ["28-622", "700x28C"]
+  "26; 650A,37-590\r\n35mm"       => ["26", "650A", "37-590", "35mm"]
+  "26 x 1 3/8 37-590 650 A ?-590" => ["26 x 1 3/8", "37-590", "650 A", "?-590"]
+  "700C ETRTO: 28-622 iso"        => ["700C", "28-622"]
+  "28-622 / 700x28C"              => ["28-622", "700x28C"]
+  "47-559,26 x 1,75"              => ["47-559", "26 x 1,75"]
+  "700x25/32C 25/32-622/630"      => ["700x25/32C", "25/32-622/630"]
+  "27.5/29 x 1.75 / 2.125"        => ["27.5/29 x 1.75 / 2.125"]
+  "28 622"                        => ["28 622"]
+  "25 32-622"                     => ["25 32-622"]
+  "26 x 1 75"                     => ["26 x 1 75"]
+  "700x2?C"                       => ["700x2?C"]
+  "26 x 1 3/8 S-6"                => ["26 x 1 3/8 S-6"]
+}
+
+test tokens_of {
+  "700×28c"              => [:number(700), :times, :number(28), :letter(:c)]
+  "28 MM\u{a0}– ?"       => [:millimeters(28), :dash, :worn]
+  `26"`                  => [:inches(InchMeasure { notation: :whole, value: 26 })]
+  `622"`                 => [:other]
+  "0"                    => [:other]
+  "1000"                 => [:other]
+  "99999999999999999999" => [:other]
+  "é"                    => [:other]
+}
