@@ -3,7 +3,7 @@
 import scan { Scanner }
 
 // Four places hold a sixteenth exactly.
-type FourPlaces = Decimal(4)
+pub type FourPlaces = Decimal(4)
 
 // From 100 up, a number on a tire is in millimeters.
 pub type Inches = FourPlaces where 0 < it < 100

@@ -62,6 +62,8 @@ pub fn split(text: Str) -> List<Phrase> {
 // a letter are the end of a range, as in 700x25/32C.
 fn leads_to_marking(words: [Word]) -> Bool {
   match words {
+    // This is a mistyped fraction, as in 26 x 1 3/9, which mustn't leave 26 x 1 standing.
+    [first, second, ..] if first.token is :number(1..=9) and second.token is :slash => false
     [first, second, third, ..] if first.token is :slash =>
       second.token.is_value() and third.token is :times | :dash
     [first, second, ..] if first.follows_space =>

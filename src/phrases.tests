@@ -14,6 +14,7 @@ test phrase_texts {
   "700x25/32C 25/32-622/630"      => ["700x25/32C", "25/32-622/630"]
   "27.5/29 x 1.75 / 2.125"        => ["27.5/29 x 1.75 / 2.125"]
   "28 622"                        => ["28 622"]
+  "26 x 1 3/9"                    => ["26 x 1 3/9"]
   "25 32-622"                     => ["25 32-622"]
   "26 x 1 75"                     => ["26 x 1 75"]
   "700x2?C"                       => ["700x2?C"]

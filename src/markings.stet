@@ -1,0 +1,87 @@
+// A tire's markings, as far as they could be read. None of this needs the size table.
+
+import ./inches { InchMeasure, Inches }
+import ./phrases { Letter, Token }
+import ./sizes { Millimeters }
+
+// In each kind of marking, a part is none if it was worn away or left out.
+pub type Marking = metric(Metric) | french(French) | inch(Inch)
+
+// Such as 28-622.
+pub data Metric { width: Millimeters? = none, rim: Millimeters? = none }
+
+// Such as 700x28C. With no letter, the diameter may be the rim's own, as in 622x28.
+pub data French {
+  diameter: Millimeters? = none,
+  width: Millimeters? = none,
+  letter: Letter? = none,
+}
+
+// Such as 26 x 1.75, or with two widths 28 x 1 5/8 x 1 3/8. A diameter's notation tells nothing,
+// so 12 1/2 and 12.5 are the same.
+pub data Inch { diameter: Inches? = none, widths: List<InchMeasure> = [] }
+
+// Returns none unless all the tokens make one marking, of which something could be read.
+pub fn parse(tokens: [Token]) -> Marking? {
+  if tokens.all(token => token is :worn | :times | :dash) { return none }
+  if parse_inch(tokens) is some(inch) { return :inch(inch) }
+  if parse_metric(tokens) is some(metric) { return :metric(metric) }
+  :french(try parse_french(tokens))
+}
+
+fn parse_inch(tokens: [Token]) -> Inch? {
+  match tokens {
+    [diameter] => inch_of(diameter, [])
+    [diameter, :times, width] => inch_of(diameter, [width])
+    [diameter, :times, height, :times, width] => inch_of(diameter, [height, width])
+    else => none
+  }
+}
+
+fn inch_of(diameter: Token, widths: [Token]) -> Inch? {
+  var inch = Inch {}
+  if diameter is not :worn { inch.diameter = (try diameter.as_inches()).value }
+  for width in widths {
+    if width is not :worn { inch.widths.push(try inch_width(width)) }
+  }
+
+  inch
+}
+
+// No bicycle tire is 10 inches wide, so a larger number, as in ?x28, is in millimeters.
+pub fn inch_width(token: Token) -> InchMeasure? {
+  width = try token.as_inches()
+  if width.value < 10 { width } else { none }
+}
+
+// The smaller number has to come first. That leaves 700-28 and 622-28 to be read as French.
+fn parse_metric(tokens: [Token]) -> Metric? {
+  [width, joint, rim] = tokens else return none
+  if not (joint is :dash or (joint is :times and not tokens.has(:worn))) { return none }
+
+  var metric = Metric {}
+  if width is not :worn { metric.width = try width.as_millimeters() }
+  if rim is not :worn { metric.rim = try rim.as_millimeters() }
+  if metric.width is some(first) and metric.rim is some(second) and first >= second { return none }
+  metric
+}
+
+fn parse_french(tokens: [Token]) -> French? {
+  match tokens {
+    // No rim is under 90 mm and few tires are that wide, so "28mm" by itself is a width.
+    [:millimeters(width)] if width < 90 => French { width }
+    [diameter] => french_of(diameter, :worn, none)
+    [diameter, :letter(letter)] => french_of(diameter, :worn, letter)
+    [diameter, :times | :dash, width] => french_of(diameter, width, none)
+    [diameter, :times | :dash, width, :letter(letter)] => french_of(diameter, width, letter)
+    [diameter, :letter(letter), :times | :dash, width] => french_of(diameter, width, letter)
+    else => none
+  }
+}
+
+fn french_of(diameter: Token, width: Token, letter: Letter?) -> French? {
+  var french = French { letter }
+  if diameter is not :worn { french.diameter = try diameter.as_millimeters() }
+  if width is not :worn { french.width = try width.as_millimeters() }
+  french
+}

@@ -1,0 +1,71 @@
+fn read(text: Str) -> Marking? {
+  [phrase] = phrases.split(text) else panic("each case is one phrase")
+  parse(phrase.tokens)
+}
+
+fn whole(value: Inches) -> InchMeasure { InchMeasure { notation: :whole, value } }
+fn decimal(value: Inches) -> InchMeasure { InchMeasure { notation: :decimal, value } }
+fn fraction(value: Inches) -> InchMeasure { InchMeasure { notation: :fractional, value } }
+
+fn inch(diameter: Inches?, widths: [InchMeasure]) -> Marking? { :inch(Inch { diameter, widths }) }
+
+test "inch markings keep the notation of each width" {
+  expect read("26 x 1 3/8") == inch(26, [fraction(1.375)])
+  expect read("26x1.375") == inch(26, [decimal(1.375)])
+  expect read(`27.5" X 2.10"`) == inch(27.5, [decimal(2.1)])
+  expect read("26 x 2") == inch(26, [whole(2)])
+  expect read("26 x 2.0") == inch(26, [decimal(2)])
+  expect read("12½ x 2¼") == inch(12.5, [fraction(2.25)])
+  expect read("28 x 1 5/8 x 1 3/8") == inch(28, [fraction(1.625), fraction(1.375)])
+}
+
+test "a French letter may follow either number" {
+  text = each("700x28C", "700 x 28 c", "700Cx28", "700C x 28mm", "700-28C")
+  expect read(text) == :french(French { diameter: 700, width: 28, letter: :c })
+}
+
+test "a metric marking has its width first" {
+  text = each("28-622", "28 - 622", "28x622", "ETRTO 28-622", "28-622mm")
+  expect read(text) == :metric(Metric { width: 28, rim: 622 })
+}
+
+test "a diameter that comes first may be French or the rim's" {
+  expect read(each("622x28", "622-28")) == :french(French { diameter: 622, width: 28 })
+}
+
+test "part of a marking is enough" {
+  expect read("26") == inch(26, [])
+  expect read("26 x ?") == inch(26, [])
+  expect read("? x 1 3/8") == inch(none, [fraction(1.375)])
+  expect read("650B") == :french(French { diameter: 650, letter: :b })
+  expect read("700x?") == :french(French { diameter: 700 })
+  expect read("622mm") == :french(French { diameter: 622 })
+  expect read("?x28") == :french(French { width: 28 })
+  expect read("28mm") == :french(French { width: 28 })
+  expect read("?-590") == :metric(Metric { rim: 590 })
+  expect read("37-?") == :metric(Metric { width: 37 })
+}
+
+test "what isn't a marking is refused" {
+  text = each(
+    "?",
+    "?-?",
+    "? x ?",
+    "x",
+    "26 x",
+    "26 x 13/8",
+    "26 x 1 3/",
+    "26 x 1 75",
+    "28 622",
+    "700x28E",
+    "700x2?C",
+    "700Cx28C",
+    "700x1.75",
+    "700x25-32C",
+    "26x1.75/2.125",
+    "26 x 1 3/8 S-6",
+    "28-0",
+    "Michelin",
+  )
+  expect read(text) is none
+}
