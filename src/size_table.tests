@@ -1,0 +1,42 @@
+fn refusal(contents: [u8]) -> Text {
+  _ = SizeTable.read(contents) catch error { return "{error.line}: {error.message}" }
+  "accepted"
+}
+
+test "the rows for one size are joined" {
+  table = SizeTable.read("size,markings\n37-590,26 x 1 3/8\n28-622,\n37-590,650x35A\n")
+  width = InchMeasure { notation: :fractional, value: 1.375 }
+  expect table.entries == [
+    Entry {
+      size: TireSize { width: 37, rim: 590 },
+      french_names: [FrenchName { diameter: 650, width: 35, letter: :a }],
+      inch_names: [InchName { diameter: 26, widths: [width] }],
+    },
+    Entry { size: TireSize { width: 28, rim: 622 } },
+  ]
+}
+
+test "a spreadsheet's export is read, whatever is in its other columns" {
+  latin_1_note: [u8; 1] = [0xe9]
+  exported =
+    concat(["\u{feff}Markings, Size,Note\r\n\"26 x 1,75\", 47-559,", latin_1_note, "\r\n\r\n"])
+  expect SizeTable.read(exported).entries == SizeTable.read("size,markings\n47-559,26x1.75").entries
+}
+
+test "a size has to be metric and complete" {
+  size = each("", "700x28C", "622-28", "?-622", "28-622; 32-622", "28.5-622")
+  expect refusal("size,markings\n23-622,\n{size},") == "3: \"{size}\" isn't a size such as 37-590"
+}
+
+test "a name has to be a full inch or French marking" {
+  name = each("26", "650A", "26 x 1 3/8 x ?", "37-597", "26 x 1.75-2.125", "roadster")
+  expect refusal("size,markings\n37-590,650x35A; {name}")
+    == "2: \"{name}\" isn't a full inch or French marking"
+}
+
+test refusal {
+  ""                                   => "1: the table has no sizes"
+  "size,markings\n"                    => "1: the table has no sizes"
+  "37-590,26 x 1 3/8\n28-622,700x28C"  => `1: the header needs the columns "size" and "markings"`
+  "size,markings\n37-590,\"26 x 1 3/8" => "2: a quote isn't closed"
+}
