@@ -1,3 +1,52 @@
+import ./src/examples { example_table, spell }
+
+fn verdict_on(typed: Str) -> Text {
+  match identify(example_table(), typed) {
+    :identified(tire) => "{spell([tire.size])} labeled {tire.label}"
+    :undecided(choices) => "{spell(choices.sizes)} on {choices.rims}"
+    :conflicting(readings) =>
+      readings.map(each => "{each.marking} is {spell(each.sizes)}").join(", but ")
+  }
+}
+
+test verdict_on {
+  "700x28C"                            => "28-622 labeled ETRTO 28-622"
+  "26 x 1 3/8; 650A"                   => "37-590 labeled ETRTO 37-590"
+  "37-622 (28 x 1⅜ x 1 5/8 / 700x35C)" => "37-622 labeled ETRTO 37-622"
+  "26 x 1 3/8"                         => "37-597 37-590 on [590, 597]"
+  "26 x 1 3/8; 26 x 1 3/8"             => "37-597 37-590 on [590, 597]"
+  "700x35C"                            => "35-622 37-622 on [622]"
+  "26 x 1.75; 26 x 1 3/4"              => "26 x 1.75 is 47-559, but 26 x 1 3/4 is 47-571"
+  "28-622; 700x28C; 27 x 1 1/8"        => "28-622 is 28-622, but 700x28C is 28-622, but 27 x 1 1/8 is 28-630"
+}
+
+test "a marking that can't be used is never skipped" {
+  table = example_table()
+  expect identify(table, "37-590; S-6") fails :unreadable("S-6")
+  expect identify(table, "700x28C; 28-662") fails :not_in_table("28-662")
+  expect identify(table, each("", " ; ", "ETRTO")) fails :blank
+}
+
+test "bytes that aren't UTF-8 are refused" {
+  expect identify(example_table(), ['2', '6', 0xd7, '2']) fails :unreadable("26\u{fffd}2")
+}
+
+test "the order of the markings doesn't change the sizes" {
+  pool = ["26", "26 x 1 3/8", "650A", "?-590", "37mm"]
+  (first, second) = (each(pool), each(pool))
+  expect verdict_on("{first}; {second}") == verdict_on("{second}; {first}")
+}
+
+test "a label that's typed as a marking identifies its size" (
+  size: TireSize,
+  others: List<TireSize>,
+) {
+  rows = (others + [size]).map(row => "{row.width}-{row.rim},{size.rim}x{size.width}")
+  table = SizeTable.read("size,markings\n" + rows.join("\n"))
+  label = write_label(size)
+  expect identify(table, label) == :identified(Identified { size, label })
+}
+
 expect write_label(TireSize { width: 37, rim: 590 }) == "ETRTO 37-590"
 
 test read_label {

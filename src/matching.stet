@@ -6,6 +6,13 @@ import ./sizes { TireSize }
 
 // Returns the sizes that every marking can mean, in the table's order.
 pub fn possible_sizes(table: SizeTable, markings: [Marking]) -> List<TireSize> {
+  claim every entry in table.entries { result.has(entry.size) == all_agree(markings, entry) }
+  claim every size in result {
+    any entry in table.entries { entry.size == size }
+  }
+
+  claim result.size == table.entries.count(entry => all_agree(markings, entry))
+
   table.entries.filter(entry => all_agree(markings, entry)).map(entry => entry.size)
 }
 
