@@ -2,7 +2,7 @@
 
 import ./inches { InchMeasure, Inches }
 import ./phrases { Letter, Token }
-import ./sizes { Millimeters }
+import ./sizes { Millimeters, smallest_rim }
 
 // In each kind of marking, a part is none if it was worn away or left out.
 pub type Marking = metric(Metric) | french(French) | inch(Inch)
@@ -68,8 +68,7 @@ fn parse_metric(tokens: [Token]) -> Metric? {
 
 fn parse_french(tokens: [Token]) -> French? {
   match tokens {
-    // No rim is under 90 mm and few tires are that wide, so "28mm" by itself is a width.
-    [:millimeters(width)] if width < 90 => French { width }
+    [:millimeters(width)] if width < smallest_rim => French { width }
     [diameter] => french_of(diameter, :worn, none)
     [diameter, :letter(letter)] => french_of(diameter, :worn, letter)
     [diameter, :times | :dash, width] => french_of(diameter, width, none)

@@ -7,6 +7,9 @@ pub fn Millimeters.read(digits: [u8]) -> Millimeters? {
   Millimeters.of(try digits.parse_digits(10))
 }
 
+// The smallest wheels, on scooters and carts, have rims of just over this many millimeters.
+pub const smallest_rim = 90
+
 // A tire's width, and the diameter of the rim where the tire's bead sits.
 pub data TireSize { width: Millimeters, rim: Millimeters } where width < rim
 

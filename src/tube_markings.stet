@@ -1,0 +1,102 @@
+// An inner tube's markings. Since a tube stretches, these usually give a range of sizes.
+
+import ./inches { InchMeasure, Inches }
+import ./markings { Inch }
+import ./phrases { Letter, Token }
+import ./sizes { Millimeters, smallest_rim }
+
+pub type TubeMarking =
+  | metric(MetricRange)
+  | french(FrenchRange)
+  | inch(InchRange)
+  | three_part(Inch)  // Such as 28 x 1 5/8 x 1 3/8, which means what it does on a tire.
+
+// Both ends are included.
+pub data Span { low: Millimeters, high: Millimeters }
+
+pub fn Span.has(self, value: Millimeters) -> Bool { @low <= value <= @high }
+
+// Such as 28/47-622/635.
+pub data MetricRange { widths: Span, rims: Span }
+
+// Such as 700x25-32C.
+pub data FrenchRange { diameter: Millimeters, widths: Span, letter: Letter? }
+
+// Such as 27.5/29 x 2.1-2.4. The widths are those that were printed, from the narrowest up.
+pub data InchRange { diameters: List<Inches>, widths: List<InchMeasure> }
+
+// Returns all the markings of one tube, or none if it has none or any of them can't be read.
+pub fn parse_all(typed: [u8]) -> List<TubeMarking>? {
+  var parsed = List<TubeMarking>()
+  for phrase in phrases.split(typed.utf8_lossy()) { parsed.push(try parse(phrase.tokens)) }
+  if parsed.is_empty() { none } else { parsed }
+}
+
+fn parse(tokens: [Token]) -> TubeMarking? {
+  // A worn part would make the tube seem to fit more tires than it does.
+  if tokens.has(:worn) { return none }
+  if markings.parse(tokens) is some(:inch(inch)) and inch.widths.size == 2 {
+    return :three_part(inch)
+  }
+
+  joint = try (tokens.find(:times) else tokens.find(:dash))
+  (before, after) = (tokens[..joint], tokens[joint + 1..])
+  if tokens[joint] is :times and parse_inch(before, after) is some(range) { return :inch(range) }
+  if parse_metric(before, after) is some(range) { return :metric(range) }
+  :french(try parse_french(before, after))
+}
+
+fn parse_inch(before: [Token], after: [Token]) -> InchRange? {
+  diameters = try parse_series(before, token => token.as_inches()?.value)
+  widths = try parse_series(after, markings.inch_width)
+  if not widths.map(width => width.value).is_sorted() { return none }
+
+  // A range from a decimal to a fraction would join two series of rims.
+  notations = widths.map(width => width.notation)
+  if notations.has(:decimal) and notations.has(:fractional) { return none }
+  InchRange { diameters, widths }
+}
+
+fn parse_metric(before: [Token], after: [Token]) -> MetricRange? {
+  (widths, rims) = (try parse_span(before), try parse_span(after))
+  if rims.low <= widths.high or rims.low < smallest_rim { return none }
+
+  // No tube stretches to a rim that's half as large again. Without this, 100-120/559 would be for
+  // every rim from 120 to 559.
+  if rims.high * 2 >= rims.low * 3 { return none }
+  MetricRange { widths, rims }
+}
+
+// The letter may follow any of the numbers, or several, as in 700x25C-32C.
+fn parse_french(before: [Token], after: [Token]) -> FrenchRange? {
+  [first] = without_letters(before) else return none
+  (diameter, widths) = (try first.as_millimeters(), try parse_span(without_letters(after)))
+  if diameter <= widths.high or diameter < smallest_rim { return none }
+
+  var letters =
+    (before + after).filter_map(token => if token is :letter(letter) { letter } else { none })
+  letters.dedup()
+  if letters.size > 1 { return none }
+  FrenchRange { diameter, widths, letter: letters.first() }
+}
+
+fn without_letters(tokens: [Token]) -> List<Token> {
+  tokens.filter(token => token is not :letter(_))
+}
+
+fn parse_span(tokens: [Token]) -> Span? {
+  values = try parse_series(tokens, token => token.as_millimeters())
+  if not values.is_sorted() { return none }
+  Span { low: try values.first(), high: try values.last() }
+}
+
+// Reads one value, or several with a dash or a slash between them.
+fn parse_series<T: Owned>(tokens: [Token], value_of: fn(Token) -> T?) -> List<T>? {
+  var values = List<T>()
+  for part in tokens.split_where(token => token is :dash | :slash) {
+    [token] = part else return none
+    values.push(try value_of(token))
+  }
+
+  values
+}

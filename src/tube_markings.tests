@@ -1,0 +1,68 @@
+fn span(low: Millimeters, high: Millimeters) -> Span { Span { low, high } }
+fn decimal(value: Inches) -> InchMeasure { InchMeasure { notation: :decimal, value } }
+fn fraction(value: Inches) -> InchMeasure { InchMeasure { notation: :fractional, value } }
+
+fn only(marking: TubeMarking) -> List<TubeMarking>? { [marking] }
+
+fn inch(diameters: [Inches], widths: [InchMeasure]) -> List<TubeMarking>? {
+  only(:inch(InchRange { diameters, widths }))
+}
+
+test "French ranges" {
+  text = each(
+    "700x25-32C",
+    "700 x 25/32c",
+    "700x25C-32C",
+    "700C x 25-32mm",
+    "700x25/28/32C",
+    "700-25/32C",
+  )
+  expect parse_all(text)
+    == only(:french(FrenchRange { diameter: 700, widths: span(25, 32), letter: :c }))
+}
+
+test "metric ranges" {
+  expect parse_all(each("28/47-622/635", "28-47 x 622-635"))
+    == only(:metric(MetricRange { widths: span(28, 47), rims: span(622, 635) }))
+  expect parse_all("37-590")
+    == only(:metric(MetricRange { widths: span(37, 37), rims: span(590, 590) }))
+}
+
+test "inch ranges" {
+  one = InchMeasure { notation: :whole, value: 1 }
+  expect parse_all("26 x 1.75-2.125") == inch([26], [decimal(1.75), decimal(2.125)])
+  expect parse_all("27.5/29 x 2,1 / 2,4") == inch([27.5, 29], [decimal(2.1), decimal(2.4)])
+  expect parse_all("27 x 1-1/8-1-1/4") == inch([27], [fraction(1.125), fraction(1.25)])
+  expect parse_all("27 x 1-1 1/4") == inch([27], [one, fraction(1.25)])
+  expect parse_all("26 x 1-3/8") == inch([26], [fraction(1.375)])
+  expect parse_all("28 x 1 5/8 x 1 3/8")
+    == only(:three_part(Inch { diameter: 28, widths: [fraction(1.625), fraction(1.375)] }))
+}
+
+test "a box may have several markings" {
+  expect parse_all("700x28-32C / 27 x 1 1/8-1 1/4 28/32-622/630")?.size == 3
+}
+
+test "a tube is refused if any marking is incomplete or makes no sense" {
+  text = each(
+    "",
+    "26",
+    "700C",
+    "26 x",
+    "x 1.75",
+    "26 x ?",
+    "?-622",
+    "26 x 1.75-",
+    "700x32-25C",
+    "26 x 2.1-1.75",
+    "26 x 1.25-1 3/4",
+    "700x25B-32C",
+    "25-32/622",
+    "25-32/622-630",
+    "100-120/559",
+    "26-2",
+    "26 x 1 2/3 x 1 3/8",
+    "700x25-32C; Presta",
+  )
+  expect parse_all(text) is none
+}
