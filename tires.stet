@@ -8,6 +8,7 @@ import ./src/matching { all_agree, can_mean, possible_sizes }
 import ./src/phrases { Phrase }
 import ./src/size_table { Entry, SizeTable }
 import ./src/sizes { Millimeters, TireSize }
+import ./src/tubes
 
 // What a tire's markings say together. Only `identified` declares a rim.
 pub type Verdict =

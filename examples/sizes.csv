@@ -26,7 +26,7 @@ size,markings,note
 47-571,26 x 1 3/4; 650x45C,Schwinn S-7
 25-559,26 x 1.00; 26 x 1,
 40-559,26 x 1.50,
-47-559,26 x 1.75 x 2,
+47-559,26 x 1.75; 26 x 1.75 x 2,
 50-559,26 x 1.95; 26 x 2.00; 26 x 2,
 54-559,26 x 2.10,
 57-559,26 x 2.125; 26 x 2.25,

@@ -39,6 +39,13 @@ export fn SizeTable.read(contents: [u8]) -> SizeTable fails BadTable {
   table
 }
 
+// A size that the table lacks has no names.
+pub fn SizeTable.entry_for(self, size: TireSize) -> Entry {
+  claim result.size == size
+
+  @entries.first_where(entry => entry.size == size) else Entry { size }
+}
+
 fn SizeTable.add(edit self, row: Entry) {
   if @entries.find_where(entry => entry.size == row.size) is some(at) {
     @entries[at].french_names.extend(row.french_names)

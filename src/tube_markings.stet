@@ -22,31 +22,35 @@ pub data MetricRange { widths: Span, rims: Span }
 // Such as 700x25-32C.
 pub data FrenchRange { diameter: Millimeters, widths: Span, letter: Letter? }
 
-// Such as 27.5/29 x 2.1-2.4. The widths are those that were printed, from the narrowest up.
-pub data InchRange { diameters: List<Inches>, widths: List<InchMeasure> }
+// Such as 26 x 1.75-2.125. The widths are those that were printed, from the narrowest up.
+pub data InchRange { diameter: Inches, widths: List<InchMeasure> }
 
 // Returns all the markings of one tube, or none if it has none or any of them can't be read.
 pub fn parse_all(typed: [u8]) -> List<TubeMarking>? {
   var parsed = List<TubeMarking>()
-  for phrase in phrases.split(typed.utf8_lossy()) { parsed.push(try parse(phrase.tokens)) }
+  for phrase in phrases.split(typed.utf8_lossy()) { parsed.append(try parse(phrase.tokens)) }
   if parsed.is_empty() { none } else { parsed }
 }
 
-fn parse(tokens: [Token]) -> TubeMarking? {
+// A phrase is one marking, except that 27.5/29 x 2.1-2.4 is one for each diameter.
+fn parse(tokens: [Token]) -> List<TubeMarking>? {
   // A worn part would make the tube seem to fit more tires than it does.
   if tokens.has(:worn) { return none }
   if markings.parse(tokens) is some(:inch(inch)) and inch.widths.size == 2 {
-    return :three_part(inch)
+    return [:three_part(inch)]
   }
 
   joint = try (tokens.find(:times) else tokens.find(:dash))
   (before, after) = (tokens[..joint], tokens[joint + 1..])
-  if tokens[joint] is :times and parse_inch(before, after) is some(range) { return :inch(range) }
-  if parse_metric(before, after) is some(range) { return :metric(range) }
-  :french(try parse_french(before, after))
+  if tokens[joint] is :times and parse_inch(before, after) is some(ranges) {
+    return ranges.map(range => TubeMarking.inch(range))
+  }
+
+  if parse_metric(before, after) is some(range) { return [:metric(range)] }
+  [:french(try parse_french(before, after))]
 }
 
-fn parse_inch(before: [Token], after: [Token]) -> InchRange? {
+fn parse_inch(before: [Token], after: [Token]) -> List<InchRange>? {
   diameters = try parse_series(before, token => token.as_inches()?.value)
   widths = try parse_series(after, markings.inch_width)
   if not widths.map(width => width.value).is_sorted() { return none }
@@ -54,7 +58,7 @@ fn parse_inch(before: [Token], after: [Token]) -> InchRange? {
   // A range from a decimal to a fraction would join two series of rims.
   notations = widths.map(width => width.notation)
   if notations.has(:decimal) and notations.has(:fractional) { return none }
-  InchRange { diameters, widths }
+  diameters.map(diameter => InchRange { diameter, widths })
 }
 
 fn parse_metric(before: [Token], after: [Token]) -> MetricRange? {

@@ -5,7 +5,7 @@ fn fraction(value: Inches) -> InchMeasure { InchMeasure { notation: :fractional,
 fn only(marking: TubeMarking) -> List<TubeMarking>? { [marking] }
 
 fn inch(diameters: [Inches], widths: [InchMeasure]) -> List<TubeMarking>? {
-  only(:inch(InchRange { diameters, widths }))
+  diameters.map(diameter => TubeMarking.inch(InchRange { diameter, widths }))
 }
 
 test "French ranges" {

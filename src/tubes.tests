@@ -1,0 +1,57 @@
+import ./examples { example_table }
+import ./sizes { Millimeters }
+
+fn fit(width: Millimeters, rim: Millimeters, tube: Str) -> Fit {
+  table = example_table()
+  fit_of(table, table.entry_for(TireSize { width, rim }), tube)
+}
+
+test "a metric range includes its ends, and needs no row in the table" {
+  expect fit(each(28, 33, 47), each(622, 630, 635), "28/47-622/635") == :suitable
+  expect fit(each(27, 48), 622, "28/47-622/635") == :unsuitable
+  expect fit(32, each(621, 636), "28/47-622/635") == :unsuitable
+}
+
+test "a French range covers the sizes with a name in it" {
+  expect fit(each(25, 28, 32), 622, each("700x25-32C", "700x25-32", "622x25-32")) == :suitable
+  expect fit(each(23, 35), 622, each("700x25-32C", "622x25-32")) == :unsuitable
+  expect fit(28, 622, each("700x25-32B", "650x25-32C", "622x25-32C")) == :unsuitable
+}
+
+test "decimal and fractional ranges don't cover each other's tires" {
+  expect fit(47, 559, "26 x 1.75-2.125") == :suitable
+  expect fit(57, 559, "26 x 1.75-2.125") == :suitable
+  expect fit(40, 559, "26 x 1.75-2.125") == :unsuitable
+  expect fit(47, 571, "26 x 1.75-2.125") == :unsuitable
+  expect fit(47, 571, "26 x 1 3/4") == :suitable
+  expect fit(47, 559, "26 x 1 3/4") == :unsuitable
+}
+
+test "a tube that could be for another rim is doubtful until another marking settles it" {
+  expect fit(37, each(590, 597), "26 x 1 3/8") == :doubtful
+  expect fit(40, each(622, 635), "700x38-40") == :doubtful
+  expect fit(37, 590, "26 x 1 3/8; 650x35A") == :suitable
+  expect fit(37, 597, "26 x 1 3/8; 650x35A") == :doubtful
+  expect fit(28, 451, "20 x 1 1/8; 28-451") == :suitable
+  expect fit(28, 406, "20 x 1 1/8; 28-451") == :unsuitable
+}
+
+test "a tube's markings are alternatives" {
+  expect fit(32, each(622, 630), "700x28-32C; 27 x 1 1/8-1 1/4") == :suitable
+  expect fit(54, each(584, 622), "27.5/29 x 2.1-2.4") == :suitable
+}
+
+test "a wide tube isn't called suitable for a narrow tire by the tire's other number" {
+  expect fit(47, 622, "28 x 1 5/8-1 3/4") == :suitable
+  expect fit(28, 622, "28 x 1 5/8-1 3/4") == :doubtful
+  expect fit(28, 622, "28 x 1 1/8 x 1 5/8") == :suitable
+  expect fit(47, 622, "28 x 1 1/8 x 1 5/8") == :unsuitable
+}
+
+test "an unreadable tube is reported, and doesn't hide the others" {
+  stock: List<[u8]> = ["700x28C", "32/37-590", "the blue box", "26 x 1 3/8", "", "650x35A"]
+  expect find_tubes(example_table(), TireSize { width: 37, rim: 590 }, stock)
+    == Tubes { suitable: [1, 5], doubtful: [3], unreadable: [2, 4] }
+}
+
+expect find_tubes(example_table(), TireSize { width: 37, rim: 590 }, []) == Tubes {}
