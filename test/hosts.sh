@@ -1,0 +1,40 @@
+#!/bin/sh
+# Builds the library for C, and tests it through the C programs. It runs in the package's folder.
+set -eu
+
+mkdir -p tmp
+work=$(mktemp -d tmp/hosts.XXXXXX)
+trap 'rm -rf "$work"' EXIT
+
+stet build --lib c tires.stet -o "$work/c"
+
+# The sanitizers also catch a result that's leaked or freed twice.
+compile() {
+  cc -O1 -Wall -Wextra -Werror -fsanitize=address,undefined -fno-sanitize-recover=all \
+    -iquote "$work/c" "hosts/c/$1.c" "$work/c/tires_rt.c" "$work/c/libtires.a" -pthread -o "$work/$1"
+}
+
+compile stock
+
+# In the session, a line that begins with ">" is typed, and the others are the answers.
+sed -n 's/^> *//p' hosts/c/session.txt > "$work/typed"
+"$work/stock" examples/sizes.csv examples/tubes.txt < "$work/typed" > "$work/answers"
+grep -v '^>' hosts/c/session.txt | diff -u - "$work/answers"
+
+# A tube that can't be read is shown with its line.
+printf '700x28C\nthe blue box' > "$work/tubes.txt"
+echo 28-622 | "$work/stock" examples/sizes.csv "$work/tubes.txt" > "$work/answers"
+grep -qx '  unreadable tube 2: the blue box' "$work/answers"
+
+# A bad table stops the program, which says where the fault is.
+printf 'size,markings\n37-590,650A\n' > "$work/bad.csv"
+status=0
+"$work/stock" "$work/bad.csv" examples/tubes.txt < /dev/null 2> "$work/error" || status=$?
+test "$status" = 1
+echo "$work/bad.csv:2: \"650A\" isn't a full inch or French marking" | diff -u - "$work/error"
+
+# Far more than a workshop has: 100,000 markings on one line, and as many tubes.
+yes '700x28C' | head -n 100000 > "$work/tubes.txt"
+tr '\n' ' ' < "$work/tubes.txt" > "$work/typed"
+"$work/stock" examples/sizes.csv "$work/tubes.txt" < "$work/typed" > "$work/answers"
+test "$(grep -c '^  suitable tube' "$work/answers")" = 100000
