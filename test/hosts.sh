@@ -14,6 +14,9 @@ compile() {
     -iquote "$work/c" "hosts/c/$1.c" "$work/c/tires_rt.c" "$work/c/libtires.a" -pthread -o "$work/$1"
 }
 
+compile every_label
+"$work/every_label"
+
 compile stock
 
 # In the session, a line that begins with ">" is typed, and the others are the answers.
