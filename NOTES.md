@@ -11,3 +11,14 @@
 4. Every label reads back as the same whole-millimeter size.
 5. A tube is never called suitable if its marking could be meant for another rim instead.
 6. Nothing that a volunteer types can crash the stock program.
+
+## Other rules
+- A whole inch width is a notation of its own, so `26 x 2` matches neither `26 x 2.0` in the table nor a tube's `1.75-2.125`. A diameter goes by its value alone, so 12 1/2 is 12.5.
+- Fractions are halves, quarters, eighths or sixteenths, in lowest terms. `13/8` is refused, and `1.1/2` is one and a half, even on a tube.
+- The two widths of `28 x 1 5/8 x 1 3/8` may come in either order, and `28 x 1 3/8` may be that marking with one worn away. A tube's range that has only one of the two is doubtful.
+- A diameter in millimeters with no letter, as in `700x28` or `590`, may be French or the rim's own. A lone number under 100 is a diameter in inches, and a lone `28mm` is a French or metric width.
+- Nothing is converted between inches and millimeters. An inch or French tube only fits a size by a marking that the table lists for it, or by the rim's own diameter.
+- A tire's markings all have to agree, but a tube's are alternatives. If a tube has a metric marking, only its metric ones count, and `622/635` includes the rims between.
+- A tube is unreadable if a range of widths or rims runs backward, goes from a decimal to a fraction, or reaches a rim that's half as large again.
+- The only words that are skipped are ETRTO and ISO. Any other is refused, since one such as `S-6` can change the rim.
+- One bad row refuses the whole table, and so does having no rows. Rows for the same size are joined, and other columns are ignored.
