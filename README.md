@@ -60,7 +60,7 @@ These are proved, for any table:
 
 - A label reads back as the same size.
 - The sizes that are offered are exactly those in the table on which every marking agrees. A rim is declared exactly when there's one of them, and it's never another rim than a marking such as `37-590` gives.
-- An inch width that was read as decimal, fractional or whole only matches a size that the table lists in the same notation. A tube's range only covers widths in a notation that it uses.
+- An inch width that was read as decimal, fractional or whole only matches a size that the table lists in the same notation. A tube's inch range never matches a size that has no width in a notation that the range uses.
 - A tube with metric markings is suitable exactly when one of them includes the tire's width and rim. Any other tube is suitable only by a marking that matches no other rim in the table.
 - No table or typed text makes the library panic, short of running out of memory.
 

@@ -82,6 +82,8 @@ fn judge(table: SizeTable, typed: [Phrase]) -> Verdict fails BadMarking {
 
   if typed.is_empty() { fail :blank }
   parsed = parse_all(typed)
+
+  // This carries the claims of `possible_sizes`, which are about markings, over to the phrases.
   prove every entry in table.entries { is_candidate(entry, typed) == all_agree(parsed, entry) }
 
   candidates = possible_sizes(table, parsed)
