@@ -27,6 +27,12 @@ test "a marking that can't be used is never skipped" {
   expect identify(table, each("", " ; ", "ETRTO")) fails :blank
 }
 
+test "a name on a size's second row still makes a marking ambiguous" {
+  name = each("26 x 1 3/8", "650x35A")
+  table = SizeTable.read("size,markings\n37-590,{name}\n37-597,\n37-597,{name}")
+  expect identify(table, name) is :undecided(Undecided { rims: [590, 597], .. })
+}
+
 test "bytes that aren't UTF-8 are refused" {
   expect identify(example_table(), ['2', '6', 0xd7, '2']) fails :unreadable("26\u{fffd}2")
 }

@@ -3,7 +3,7 @@
 import csv
 import ./inches { InchMeasure, Inches }
 import ./markings { French, Inch, Marking }
-import ./phrases { Letter, Token }
+import ./phrases { Letter, Phrase, Token }
 import ./sizes { Millimeters, TireSize }
 
 // The sizes that the workshop knows, each with the names that it's sold under.
@@ -29,24 +29,68 @@ pub data BadTable { line: Size, message: Text }
 // "37-590,26 x 1 3/8; 650x35A". A size may have several rows, and other columns are ignored.
 // One bad row fails the whole table, since without it an ambiguous marking could look certain.
 export fn SizeTable.read(contents: [u8]) -> SizeTable fails BadTable {
+  // No size or name is lost or made up. Losing one could make an ambiguous marking look certain.
+  claim if read_rows(contents.utf8_lossy()) returns rows {
+    succeeds and say_the_same(result.entries, rows)
+  } else {
+    fails
+  }
+
   // Bytes that aren't UTF-8 do no harm in a note, and are refused in a size or a marking.
   rows = read_rows(contents.utf8_lossy()) catch csv.ParseError(error) {
     fail BadTable { line: error.line, message: "{error.kind.message()}" }
   }
 
+  join_rows(rows)
+}
+
+spec fn has_size(entries: [Entry], size: TireSize) -> Bool {
+  any entry in entries { entry.size == size }
+}
+
+spec fn has_french_name(entries: [Entry], size: TireSize, name: FrenchName) -> Bool {
+  any entry in entries { entry.size == size and entry.french_names.has(name) }
+}
+
+spec fn has_inch_name(entries: [Entry], size: TireSize, name: InchName) -> Bool {
+  any entry in entries { entry.size == size and entry.inch_names.has(name) }
+}
+
+// Whether two lists have the same sizes, and the same names under each size.
+spec fn say_the_same(a: [Entry], b: [Entry]) -> Bool {
+  every size: TireSize {
+    has_size(a, size) == has_size(b, size)
+      and (every name: FrenchName {
+        has_french_name(a, size, name) == has_french_name(b, size, name)
+      })
+      and (every name: InchName { has_inch_name(a, size, name) == has_inch_name(b, size, name) })
+  }
+}
+
+fn join_rows(rows: [Entry]) -> SizeTable {
+  claim say_the_same(result.entries, rows)
+
   var table = SizeTable { entries: [] }
-  for row in rows { table.add(row) }
+  for at, row in rows {
+    invariant say_the_same(table.entries, rows[..at])
+
+    table.add(row)
+  }
+
   table
 }
 
 // A size that the table lacks has no names.
 pub fn SizeTable.entry_for(self, size: TireSize) -> Entry {
   claim result.size == size
+  claim if has_size(@entries, size) { @entries.has(result) } else { result == Entry { size } }
 
   @entries.first_where(entry => entry.size == size) else Entry { size }
 }
 
 fn SizeTable.add(edit self, row: Entry) {
+  claim say_the_same(@entries, old @entries + [row])
+
   if @entries.find_where(entry => entry.size == row.size) is some(at) {
     @entries[at].french_names.extend(row.french_names)
     @entries[at].inch_names.extend(row.inch_names)
@@ -56,9 +100,18 @@ fn SizeTable.add(edit self, row: Entry) {
 }
 
 fn read_rows(text: Str) -> List<Entry> {
+  // There's an entry for every line of cells after the header.
+  spec records = csv.table_of(csv.without_bom(text, true), ',')
+
+  claim if succeeds { result.size == records.size - 1 }
+
   var reader = csv.named_reader(text, ','), rows = List<Entry>()
+  proof csv.table_splits_at_first_record(reader.names, csv.without_bom(text, true), ',')
   reader.rename_columns(name => name.trim().lower_ascii())
   while reader.next() {
+    invariant reader.separator_byte() == ',' and not reader.is_exact()
+    invariant rows.size + csv.table_of(reader.remaining(), ',').size == max(records.size - 1, 0)
+
     (some(size), some(names)) = (reader.get("size"), reader.get("markings"))
       else fail BadTable { line: 1, message: `the header needs the columns "size" and "markings"` }
 
@@ -69,12 +122,42 @@ fn read_rows(text: Str) -> List<Entry> {
   rows
 }
 
+// Whether the phrase is a marking that the entry has, whole and unchanged, among its names.
+spec fn Entry.is_named(self, phrase: Phrase) -> Bool {
+  match markings.parse(phrase.tokens) {
+    some(:french(french)) => any name in @french_names {
+      french.diameter == name.diameter
+        and french.width == name.width
+        and french.letter == name.letter
+    }
+    some(:inch(inch)) => any name in @inch_names {
+      inch.diameter == name.diameter and inch.widths == name.widths
+    }
+    else => false
+  }
+}
+
 fn read_row(size_cell: Str, names_cell: Str, line: Size) -> Entry {
+  spec listed = phrases.split(names_cell)
+
+  // Every marking in the row becomes a name of its size, and nothing else does.
+  claim if succeeds { read_size(size_cell) == some(result.size) }
+  claim if succeeds {
+    every phrase in listed { result.is_named(phrase) }
+  }
+
+  claim if succeeds {
+    result.french_names.size + result.inch_names.size == listed.size
+  }
+
   size = read_size(size_cell)
     else fail BadTable { line, message: "\"{size_cell}\" isn't a size such as 37-590" }
 
   var entry = Entry { size }
-  for phrase in phrases.split(names_cell) {
+  for at, phrase in phrases.split(names_cell) {
+    invariant every done in listed[..at] { entry.is_named(done) }
+    invariant entry.french_names.size + entry.inch_names.size == at
+
     match parse_unworn(phrase.tokens) {
       some(:french(French { diameter: some(diameter), width: some(width), letter })) =>
         entry.french_names.push(FrenchName { diameter, width, letter })

@@ -16,6 +16,43 @@ test "the rows for one size are joined" {
   ]
 }
 
+// One row, from few enough sizes and names that rows often share them.
+type Row { is_590: Bool, french_widths: List<Width>, inch_widths: List<Width> }
+type Width = Int where 1 <= it <= 3
+
+fn Row.size(self) -> TireSize {
+  TireSize { width: 37, rim: if @is_590 { 590 } else { 597 } }
+}
+
+fn Row.line(self) -> Text {
+  names = @inch_widths.map(width => "26 x {width}") + @french_widths.map(width => "650x{width}A")
+  "37-{@size().rim},{names.join("; ")}"
+}
+
+test "a size has the names from all its rows, and keeps its first row's place" (
+  first: Row,
+  more: List<Row>,
+) {
+  rows = [first] + more
+  table = SizeTable.read("size,markings\n" + rows.map(row => row.line()).join("\n"))
+
+  var listed = List<TireSize>()
+  for row in rows { listed.push_unique(row.size()) }
+  expect table.entries.map(entry => entry.size) == listed
+
+  for entry in table.entries {
+    own = rows.filter(row => row.size() == entry.size)
+    expect entry.french_names == own
+      .flat_map(row => row.french_widths)
+      .map(width => FrenchName { diameter: 650, width, letter: :a })
+    expect entry.inch_names
+      == own
+        .flat_map(row => row.inch_widths)
+        .filter_map(width => inches.whole(width))
+        .map(width => InchName { diameter: 26, widths: [width] })
+  }
+}
+
 test "a spreadsheet's export is read, whatever is in its other columns" {
   latin_1_note: [u8; 1] = [0xe9]
   exported =
