@@ -20,7 +20,36 @@ pub fn all_agree(markings: [Marking], entry: Entry) -> Bool {
   markings.all(marking => can_mean(marking, entry))
 }
 
+// The rule for `can_mean`. It uses none of the code's helpers, so a slip in one can't change both.
+spec fn describes(marking: Marking, entry: Entry) -> Bool {
+  match marking {
+    :metric(Metric { width, rim }) =>
+      (width is none or width == entry.size.width) and (rim is none or rim == entry.size.rim)
+    :french(French { diameter, width, letter }) => {
+      is_own_size = letter is none
+        and (diameter is none or diameter == entry.size.rim)
+        and (width is none or width == entry.size.width)
+      is_own_size or any name in entry.french_names {
+        (diameter is none or diameter == name.diameter)
+          and (width is none or width == name.width)
+          and (letter is none or letter == name.letter)
+      }
+    }
+    :inch(Inch { diameter, widths }) => any name in entry.inch_names {
+      (diameter is none or diameter == name.diameter)
+        and every width in widths { name.widths.has(width) }
+    }
+  }
+}
+
 pub fn can_mean(marking: Marking, entry: Entry) -> Bool {
+  claim result == describes(marking, entry)
+
+  // A letter settles the rim, so it only ever means a size that's sold under that letter.
+  claim if result and marking is :french(french) and french.letter is some(letter) {
+    any name in entry.french_names { name.letter == letter }
+  }
+
   // A width only ever means a size for which the table has it in the same notation.
   claim if result and marking is :inch(inch) {
     every width in inch.widths {
@@ -59,4 +88,30 @@ fn matches_inch(inch: Inch, name: InchName) -> Bool {
 // A part that couldn't be read rules nothing out.
 fn allows<T: Equal>(part: T?, listed: T) -> Bool {
   if part is some(value) { value == listed } else { true }
+}
+
+// Whether `worn` is what's left of `whole` when some of its parts can't be read.
+spec fn is_worn_from(worn: Marking, whole: Marking) -> Bool {
+  match (worn, whole) {
+    (:metric(left), :metric(printed)) => (left.width is none or left.width == printed.width)
+      and (left.rim is none or left.rim == printed.rim)
+    (:french(left), :french(printed)) => (left.diameter is none
+        or left.diameter == printed.diameter)
+      and (left.width is none or left.width == printed.width)
+      and (left.letter is none or left.letter == printed.letter)
+    // A lone 590 or 37mm is read as French, though it may be all that's left of 37-590.
+    (:french(left), :metric(printed)) => (left.diameter is none or left.diameter == printed.rim)
+      and (left.width is none or left.width == printed.width)
+      and left.letter is none
+    (:inch(left), :inch(printed)) => (left.diameter is none or left.diameter == printed.diameter)
+      and every width in left.widths { printed.widths.has(width) }
+    else => false
+  }
+}
+
+// If wear ruled out the tire's real size, another could be left as the only candidate.
+pub proof fn wear_loses_no_size(worn: Marking, whole: Marking, entry: Entry) {
+  require is_worn_from(worn, whole), can_mean(whole, entry)
+
+  claim can_mean(worn, entry)
 }

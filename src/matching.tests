@@ -40,3 +40,15 @@ test sizes_for {
   "28 x 1 3/8 x 1 5/8" => "37-622"
   "28 x 1 5/8 x 1.375" => ""
 }
+
+test "a letter only matches a name with that letter, and no letter matches any" {
+  letters: List<phrases.Letter?> = [none, :a, :b, :c, :d]
+  (typed, listed) = (each(letters), each(letters))
+  entry = Entry {
+    size: TireSize { width: 28, rim: 622 },
+    french_names: [FrenchName { diameter: 700, width: 28, letter: listed }],
+  }
+
+  expect can_mean(:french(French { diameter: 700, width: 28, letter: typed }), entry)
+    == (typed is none or typed == listed)
+}
