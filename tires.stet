@@ -31,11 +31,28 @@ export fn identify(table: SizeTable, typed: [u8]) -> Verdict fails BadMarking {
   judge(table, phrases.split(typed.utf8_lossy()))
 }
 
-// Whether every phrase is a marking that can mean the entry's size.
+// Whether the phrase is a marking that can mean the entry's size.
+spec fn stands_for(phrase: Phrase, entry: Entry) -> Bool {
+  markings.parse(phrase.tokens) is some(marking) and can_mean(marking, entry)
+}
+
 spec fn is_candidate(entry: Entry, typed: [Phrase]) -> Bool {
-  every phrase in typed {
-    markings.parse(phrase.tokens) is some(marking) and can_mean(marking, entry)
-  }
+  every phrase in typed { stands_for(phrase, entry) }
+}
+
+spec fn is_unreadable(phrase: Phrase) -> Bool { markings.parse(phrase.tokens) is none }
+
+spec fn is_in_table(table: SizeTable, phrase: Phrase) -> Bool {
+  any entry in table.entries { stands_for(phrase, entry) }
+}
+
+// Whether this has the phrase's text, and just those sizes that the phrase can mean by itself.
+spec fn Reading.explains(self, phrase: Phrase, table: SizeTable) -> Bool {
+  @marking == phrase.text
+    and (every entry in table.entries { @sizes.has(entry.size) == stands_for(phrase, entry) })
+    and every size in @sizes {
+      any entry in table.entries { entry.size == size }
+    }
 }
 
 spec fn Verdict.offers(self, size: TireSize) -> Bool {
@@ -80,6 +97,35 @@ fn judge(table: SizeTable, typed: [Phrase]) -> Verdict fails BadMarking {
     }
   }
 
+  // An undecided verdict has several sizes, and each of their rims once, from the smallest up.
+  claim if succeeds and result is :undecided(Undecided { sizes: left, rims }) {
+    left.size >= 2
+      and left.size == table.entries.count(entry => is_candidate(entry, typed))
+      and (every rim: Millimeters { rims.has(rim) == left.any(size => size.rim == rim) })
+      and every at in 1..rims.size { rims[at - 1] < rims[at] }
+  }
+
+  // A conflict explains every marking, in the order that they were typed.
+  claim if succeeds and result is :conflicting(readings) {
+    readings.size == typed.size
+      and every at, phrase in typed { readings[at].explains(phrase, table) }
+  }
+
+  // Text is refused exactly when it has no marking, or one that means no size in the table.
+  claim fails == (typed.is_empty() or any phrase in typed { not is_in_table(table, phrase) })
+  claim (fails :blank) == typed.is_empty()
+
+  // The refusal names the first unreadable marking, or else the first that the table lacks.
+  claim if fails :unreadable(named) {
+    typed.first_where(phrase => is_unreadable(phrase)) is some(first) and first.text == named
+  }
+
+  claim if fails :not_in_table(named) {
+    not typed.any(phrase => is_unreadable(phrase))
+      and typed.first_where(phrase => not is_in_table(table, phrase)) is some(first)
+      and first.text == named
+  }
+
   if typed.is_empty() { fail :blank }
   parsed = parse_all(typed)
 
@@ -95,7 +141,13 @@ fn judge(table: SizeTable, typed: [Phrase]) -> Verdict fails BadMarking {
 }
 
 fn parse_all(typed: [Phrase]) -> List<Marking> fails BadMarking {
-  claim fails == any phrase in typed { markings.parse(phrase.tokens) is none }
+  claim fails == any phrase in typed { is_unreadable(phrase) }
+  claim if fails refusal {
+    refusal is :unreadable(named)
+      and typed.first_where(phrase => is_unreadable(phrase)) is some(first)
+      and first.text == named
+  }
+
   claim if succeeds {
     result.size == typed.size
       and every at, phrase in typed { markings.parse(phrase.tokens) == some(result[at]) }
@@ -112,9 +164,25 @@ fn parse_all(typed: [Phrase]) -> List<Marking> fails BadMarking {
 fn read_each(table: SizeTable, typed: [Phrase], parsed: [Marking]) -> List<Reading>
     fails BadMarking {
   require parsed.size == typed.size
+  proved require every at, phrase in typed { markings.parse(phrase.tokens) == some(parsed[at]) }
+
+  claim fails == any phrase in typed { not is_in_table(table, phrase) }
+  claim if fails refusal {
+    refusal is :not_in_table(named)
+      and typed.first_where(phrase => not is_in_table(table, phrase)) is some(first)
+      and first.text == named
+  }
+
+  claim if succeeds {
+    result.size == typed.size and every at, phrase in typed { result[at].explains(phrase, table) }
+  }
 
   var readings = List<Reading>()
   for at, phrase in typed {
+    invariant readings.size == at
+    invariant every done in 0..at { is_in_table(table, typed[done]) }
+    invariant every done in 0..at { readings[done].explains(typed[done], table) }
+
     meanings = possible_sizes(table, [parsed[at]])
     if meanings.is_empty() { fail :not_in_table(phrase.text) }
     readings.push(Reading { marking: phrase.text, sizes: meanings })
@@ -125,6 +193,7 @@ fn read_each(table: SizeTable, typed: [Phrase], parsed: [Marking]) -> List<Readi
 
 fn rims_of(candidates: [TireSize]) -> List<Millimeters> {
   claim every rim: Millimeters { result.has(rim) == candidates.any(size => size.rim == rim) }
+  claim every at in 1..result.size { result[at - 1] < result[at] }
 
   var rims = candidates.map(size => size.rim).sorted()
   rims.dedup()

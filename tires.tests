@@ -27,6 +27,12 @@ test "a marking that can't be used is never skipped" {
   expect identify(table, each("", " ; ", "ETRTO")) fails :blank
 }
 
+test "a refusal names the first unreadable marking, or else the first that the table lacks" {
+  table = example_table()
+  expect identify(table, "28-662; S-6; tubular") fails :unreadable("S-6")
+  expect identify(table, "28-622; 28-662; 28-663") fails :not_in_table("28-662")
+}
+
 test "a name on a size's second row still makes a marking ambiguous" {
   name = each("26 x 1 3/8", "650x35A")
   table = SizeTable.read("size,markings\n37-590,{name}\n37-597,\n37-597,{name}")
