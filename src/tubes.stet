@@ -5,6 +5,7 @@ import ./matching
 import ./size_table { Entry, InchName, SizeTable }
 import ./sizes { TireSize }
 import ./tube_markings { FrenchRange, InchRange, TubeMarking }
+import ./tube_rules
 
 // Positions in the stock that was searched. A tube that's in none of these doesn't fit.
 pub data Tubes {
@@ -16,10 +17,23 @@ pub data Tubes {
 // Sorts the tubes in stock by whether they suit a size. Each item has all of one tube's markings,
 // such as "700x28-32C; 27 x 1 1/8-1 1/4".
 export fn find_tubes(table: SizeTable, size: TireSize, stock: [[u8]]) -> Tubes {
-  spec fits = stock.map(typed => fit_of(table, table.entry_for(size), typed))
+  spec entry = table.entry_for(size)
+  spec printed = stock.map(typed => tube_markings.parse_all(typed))
 
-  claim every at: Size { result.suitable.has(at) == (fits.get(at) is some(:suitable)) }
-  claim every at: Size { result.doubtful.has(at) == (fits.get(at) is some(:doubtful)) }
+  claim every at: Size {
+    result.suitable.has(at)
+      == (printed.get(at) is some(some(tube)) and tube_rules.is_suitable(table, entry, tube))
+  }
+
+  claim every at: Size {
+    result.doubtful.has(at)
+      == (printed.get(at) is some(some(tube)) and tube_rules.is_doubtful(table, entry, tube))
+  }
+
+  claim every at: Size { result.unreadable.has(at) == (printed.get(at) is some(none)) }
+
+  // Each list is in the stock's order, with no tube twice.
+  claim is_rising(result.suitable) and is_rising(result.doubtful) and is_rising(result.unreadable)
 
   tire = table.entry_for(size)
   var found = Tubes {}
@@ -35,26 +49,18 @@ export fn find_tubes(table: SizeTable, size: TireSize, stock: [[u8]]) -> Tubes {
   found
 }
 
+spec fn is_rising(positions: [Size]) -> Bool {
+  every at in 1..positions.size { positions[at - 1] < positions[at] }
+}
+
 type Fit = suitable | doubtful | unsuitable | unreadable
 
 fn fit_of(table: SizeTable, tire: Entry, typed: [u8]) -> Fit {
   spec printed = tube_markings.parse_all(typed) else []
 
-  // A tube with metric ranges is suitable exactly when the tire is within one of them.
-  claim if printed.any(marking => marking is :metric(_)) {
-    (result is :suitable) == any marking in printed {
-      marking is :metric(range)
-        and range.widths.low <= tire.size.width <= range.widths.high
-        and range.rims.low <= tire.size.rim <= range.rims.high
-    }
-  } else {
-    // Any other needs a marking that covers the tire, and could mean no other rim in the table.
-    (result is :suitable) == any marking in printed {
-      covers(marking, tire) and every other in table.entries {
-        if may_cover(marking, other) { other.size.rim == tire.size.rim }
-      }
-    }
-  }
+  claim (result is :suitable) == tube_rules.is_suitable(table, tire, printed)
+  claim (result is :doubtful) == tube_rules.is_doubtful(table, tire, printed)
+  claim (result is :unreadable) == (tube_markings.parse_all(typed) is none)
 
   tube = tube_markings.parse_all(typed) else return :unreadable
 
@@ -78,6 +84,8 @@ fn may_mean_other_rim(table: SizeTable, marking: TubeMarking, tire: Entry) -> Bo
 // A name such as 28 x 1 5/8 x 1 1/8 doesn't say which is the tire's real width, so a range is only
 // sure to cover it if it has both.
 fn covers(marking: TubeMarking, tire: Entry) -> Bool {
+  claim result == tube_rules.includes(marking, tire)
+
   match marking {
     :metric(range) => range.widths.has(tire.size.width) and range.rims.has(tire.size.rim)
     :french(range) => covers_french(range, tire)
@@ -87,6 +95,8 @@ fn covers(marking: TubeMarking, tire: Entry) -> Bool {
 }
 
 fn may_cover(marking: TubeMarking, tire: Entry) -> Bool {
+  claim result == tube_rules.may_include(marking, tire)
+
   :inch(range) = marking else return covers(marking, tire)
   tire.inch_names.any(name => widths_covered(range, name) is not :nothing)
 }
@@ -124,4 +134,23 @@ pub proof fn range_keeps_its_notation(range: InchRange, tire: Entry) {
   }
 
   claim not covers(:inch(range), tire) and not may_cover(:inch(range), tire)
+}
+
+// A tube for 700C says nothing about a tire that's only sold as 700B, or with no letter.
+pub proof fn range_keeps_its_letter(range: FrenchRange, tire: Entry) {
+  require range.letter is not none, every name in tire.french_names { name.letter != range.letter }
+
+  claim not covers(:french(range), tire) and not may_cover(:french(range), tire)
+}
+
+// However the table is filled in, one inch or French marking never sends a tube to two rims.
+pub proof fn one_marking_suits_one_rim(table: SizeTable, typed: [u8], a: Entry, b: Entry) {
+  require table.entries.has(a), table.entries.has(b)
+
+  claim if tube_markings.parse_all(typed) is some([marking])
+      and marking is not :metric(_)
+      and fit_of(table, a, typed) is :suitable
+      and fit_of(table, b, typed) is :suitable {
+    a.size.rim == b.size.rim
+  }
 }

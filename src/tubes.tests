@@ -18,6 +18,14 @@ test "a French range covers the sizes with a name in it" {
   expect fit(28, 622, each("700x25-32B", "650x25-32C", "622x25-32C")) == :unsuitable
 }
 
+test "a tube's letter only covers a name with that letter, and no letter covers any" {
+  letters = ["", "A", "B", "C", "D"]
+  (printed, listed) = (each(letters), each(letters))
+  table = SizeTable.read("size,markings\n28-622,700x28{listed}")
+  expect fit_of(table, table.entries[0], "700x25-32{printed}")
+    == if printed == "" or printed == listed { :suitable } else { :unsuitable }
+}
+
 test "decimal and fractional ranges don't cover each other's tires" {
   expect fit(47, 559, "26 x 1.75-2.125") == :suitable
   expect fit(57, 559, "26 x 1.75-2.125") == :suitable
@@ -34,6 +42,10 @@ test "a tube that could be for another rim is doubtful until another marking set
   expect fit(37, 597, "26 x 1 3/8; 650x35A") == :doubtful
   expect fit(28, 451, "20 x 1 1/8; 28-451") == :suitable
   expect fit(28, 406, "20 x 1 1/8; 28-451") == :unsuitable
+}
+
+test "a tube is doubtful even if it has just one of the two widths of a tire on another rim" {
+  expect fit(37, each(622, 642), "28 x 1 3/8") == :doubtful
 }
 
 test "a tube's markings are alternatives" {
