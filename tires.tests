@@ -39,6 +39,10 @@ test "a name on a size's second row still makes a marking ambiguous" {
   expect identify(table, name) is :undecided(Undecided { rims: [590, 597], .. })
 }
 
+test "a decimal with too many places isn't taken for a whole width and a rim" {
+  expect identify(example_table(), "26 x 1,00571") fails :unreadable("00571")
+}
+
 test "bytes that aren't UTF-8 are refused" {
   expect identify(example_table(), ['2', '6', 0xd7, '2']) fails :unreadable("26\u{fffd}2")
 }

@@ -105,6 +105,9 @@ fn eat_token(edit scanner: Scanner) -> Token {
 
   digits = scanner.eat_while(inches.digits)
   if digits.is_empty() { return scanner.next().map(symbol) else :other }
+
+  // Without this, 26 x 1,00571 would be 26 x 1 and 571, since it has too many places for a decimal.
+  if digits.size > 3 { return :other }
   value = Millimeters.read(digits) else return :other
   if eat_any(edit scanner, ["mm", " mm"]) { return :millimeters(value) }
   if not eat_inch_mark(edit scanner) { return :number(value) }

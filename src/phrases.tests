@@ -27,6 +27,7 @@ test tokens_of {
   `26"`                  => [:inches(InchMeasure { notation: :whole, value: 26 })]
   `622"`                 => [:other]
   "0"                    => [:other]
+  "0622"                 => [:other]
   "1000"                 => [:other]
   "99999999999999999999" => [:other]
   "é"                    => [:other]
