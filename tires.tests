@@ -27,6 +27,14 @@ test "a marking that can't be used is never skipped" {
   expect identify(table, each("", " ; ", "ETRTO")) fails :blank
 }
 
+test "a stray character anywhere in a marking is never skipped" {
+  (table, marking) = (example_table(), "ETRTO 28-622; 700x28C")
+  stray = each("!#$%&'+.<=>@[\\]^_`\{|}~EFGHIJKLMNOPQRSTUVWYZé\u{0}\u{200b}".char_list())
+  for at in 0..=marking.size {
+    expect identify(table, "{marking[..at]}{stray}{marking[at..]}") fails :unreadable(_)
+  }
+}
+
 test "a refusal names the first unreadable marking, or else the first that the table lacks" {
   table = example_table()
   expect identify(table, "28-662; S-6; tubular") fails :unreadable("S-6")

@@ -1,6 +1,7 @@
 // Measurements in inches, which keep the notation that they were written in.
 
 import scan { Scanner }
+import ./scanning { follows }
 
 // Four places hold a sixteenth exactly.
 pub type FourPlaces = Decimal(4)
@@ -32,6 +33,9 @@ type Part = Int where 0 <= it < units_per_inch
 
 // Consumes a fractional or decimal measure, or nothing if none comes next.
 pub fn eat_measure(edit scanner: Scanner) -> InchMeasure? {
+  claim follows(scanner, old scanner)
+  claim (result is none) == (scanner.remaining() == old scanner.remaining())
+
   start = scanner
   if eat_fraction(edit scanner) is some(part) { return measure(:fractional, 0, part) }
 

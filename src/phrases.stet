@@ -2,6 +2,7 @@
 
 import scan { Scanner }
 import ./inches { InchMeasure }
+import ./scanning { eaten, follows }
 import ./sizes { Millimeters }
 
 // In a French size it's the letter that settles the rim, so 650A, 650B and 650C all differ.
@@ -35,10 +36,35 @@ fn Token.is_value(self) -> Bool { self is :number(_) | :millimeters(_) | :inches
 
 pub data Phrase { text: Text = "", tokens: List<Token> = [] }
 
+// Whether the tokens are the phrases', in order, with only separators and slashes between phrases.
+spec fn are_grouped_into(tokens: [Token], phrases: [Phrase]) -> Bool {
+  decreases tokens.size
+
+  last = tokens.last() else return phrases.is_empty()
+  if last is :separator | :slash and are_grouped_into(tokens[..tokens.size - 1], phrases) {
+    return true
+  }
+
+  phrase = phrases.last() else return false
+  start = tokens.size - phrase.tokens.size
+  0 <= start < tokens.size
+    and tokens[start..] == phrase.tokens
+    and are_grouped_into(tokens[..start], phrases[..phrases.size - 1])
+}
+
 pub fn split(text: Str) -> List<Phrase> {
+  spec tokens = read_words(text).map(word => word.token)
+
+  claim are_grouped_into(tokens, result)
+
   words = read_words(text)
   var phrases = List<Phrase>(), phrase = Phrase {}, is_lone_number = true
   for at, word in words {
+    spec start = at - phrase.tokens.size
+
+    invariant start >= 0 and phrase.tokens == tokens[start..at]
+    invariant are_grouped_into(tokens[..start], phrases)
+
     // A lone number stays with what follows, since "25 32-622" may be a mistyped 25/32-622.
     may_end = not is_lone_number and phrase.tokens.last() is not some(:times | :dash | :slash)
     ends_here = word.token is :separator or (may_end and leads_to_marking(words[at..]))
@@ -74,16 +100,49 @@ fn leads_to_marking(words: [Word]) -> Bool {
 
 type Word { token: Token, text: Text, follows_space: Bool }
 
+// Spaces within a line, or the name of the metric standard.
+spec fn is_filler(piece: Str) -> Bool {
+  (every char in piece.chars { char.is_space() and char != '\n' })
+    or piece.equals_no_case_ascii("etrto")
+    or piece.equals_no_case_ascii("etrto:")
+    or piece.equals_no_case_ascii("iso")
+    or piece.equals_no_case_ascii("iso:")
+}
+
+// Whether the text up to `end` is the words, in order, with nothing but filler around them.
+spec fn is_made_of(text: Str, end: Int, words: [Word]) -> Bool {
+  decreases end
+
+  if end <= 0 { return words.is_empty() }
+  any start in 0..end {
+    text.slice(start, end) is some(piece)
+      and ((is_filler(piece) and is_made_of(text, start, words))
+        or (words.last() is some(word)
+          and word.text == piece
+          and is_made_of(text, start, words[..words.size - 1])))
+  }
+}
+
 fn read_words(text: Str) -> List<Word> {
+  claim is_made_of(text, text.size, result)
+  claim every word in result { word.token.may_be_spelled(word.text) }
+  claim terminates
+
   var scanner = scan.new(text), words = List<Word>(), follows_space = false
   while not scanner.is_at_end() {
+    invariant scanner.text == text and scanner.rest.bytes == text.bytes[scanner.offset()..]
+    invariant is_made_of(text, scanner.offset(), words)
+    decreases scanner.remaining()
+
+    start = scanner.offset()
     if eat_filler(edit scanner) {
+      prove text.slice(start, scanner.offset()) is some(piece) and is_filler(piece)
       follows_space = true
       continue
     }
 
-    start = scanner.offset()
     token = eat_token(edit scanner)
+    prove text.slice(start, scanner.offset()) is some(piece) and piece == scanner.text_since(start)
     words.push(Word { token, text: scanner.text_since(start), follows_space })
     follows_space = false
   }
@@ -93,11 +152,33 @@ fn read_words(text: Str) -> List<Word> {
 
 // No other word is skipped, since one such as "S-6" or "tubular" can change which rim is meant.
 fn eat_filler(edit scanner: Scanner) -> Bool {
-  not scanner.eat_chars_while(char => char != '\n' and char.is_space()).is_empty()
-    or eat_any(edit scanner, ["etrto:", "etrto", "iso:", "iso"])
+  claim follows(scanner, old scanner)
+  claim result == (scanner.remaining() < old scanner.remaining())
+  claim (old scanner).rest.slice(0, old scanner.remaining() - scanner.remaining()) is some(piece)
+    and is_filler(piece)
+
+  if scanner.peek() is some(char) and char != '\n' and char.is_space() {
+    _ = scanner.next()
+    return true
+  }
+
+  eat_any(edit scanner, ["etrto:", "etrto", "iso:", "iso"])
+}
+
+// Separators and slashes can be left out of the phrases, so nothing else may be taken for one.
+spec fn Token.may_be_spelled(self, piece: [u8]) -> Bool {
+  match self {
+    :separator => piece is [';' | ',' | '(' | ')' | '\n']
+    :slash => piece is ['/']
+    else => true
+  }
 }
 
 fn eat_token(edit scanner: Scanner) -> Token {
+  claim follows(scanner, old scanner)
+  claim scanner.remaining() < old scanner.remaining() or (old scanner).is_at_end()
+  claim result.may_be_spelled(eaten(scanner, old scanner))
+
   if inches.eat_measure(edit scanner) is some(measure) {
     _ = eat_inch_mark(edit scanner)
     return :inches(measure)

@@ -1,0 +1,15 @@
+// Terms for claims about what a Scanner has consumed.
+
+import scan { Scanner }
+
+// Whether a scanner is in the same text as an earlier one, and no nearer to its start.
+pub spec fn follows(later: Scanner, earlier: Scanner) -> Bool {
+  later.text == earlier.text
+    and later.rest.size <= earlier.rest.size
+    and later.rest.bytes == earlier.rest.bytes[earlier.rest.size - later.rest.size..]
+}
+
+// What was consumed between two positions of a scanner.
+pub spec fn eaten(later: Scanner, earlier: Scanner) -> [u8] {
+  earlier.rest.bytes[..max(earlier.rest.size - later.rest.size, 0)]
+}
