@@ -28,6 +28,14 @@ pub type BadMarking = blank | unreadable(Text) | not_in_table(Text)
 
 // Combines all the markings that were typed from one tire, such as "26 x 1 3/8; 650A".
 export fn identify(table: SizeTable, typed: [u8]) -> Verdict fails BadMarking {
+  spec text = typed.utf8_lossy()
+  spec found = phrases.split(text)
+
+  // The answer is that of `judge`, on phrases that leave out nothing of what was typed.
+  claim phrases.skip_nothing(found, text)
+  claim if judge(table, found) returns verdict { succeeds and result == verdict }
+  claim if judge(table, found) fails refusal { fails refusal }
+
   judge(table, phrases.split(typed.utf8_lossy()))
 }
 

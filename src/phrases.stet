@@ -36,6 +36,14 @@ fn Token.is_value(self) -> Bool { self is :number(_) | :millimeters(_) | :inches
 
 pub data Phrase { text: Text = "", tokens: List<Token> = [] }
 
+// Whether the phrases hold all of the text, apart from filler and what divides markings.
+pub spec fn skip_nothing(phrases: [Phrase], text: Str) -> Bool {
+  words = read_words(text)
+  is_made_of(text, text.size, words)
+    and (every word in words { word.token.may_be_spelled(word.text) })
+    and are_grouped_into(words.map(word => word.token), phrases)
+}
+
 // Whether the tokens are the phrases', in order, with only separators and slashes between phrases.
 spec fn are_grouped_into(tokens: [Token], phrases: [Phrase]) -> Bool {
   decreases tokens.size
@@ -53,11 +61,10 @@ spec fn are_grouped_into(tokens: [Token], phrases: [Phrase]) -> Bool {
 }
 
 pub fn split(text: Str) -> List<Phrase> {
-  spec tokens = read_words(text).map(word => word.token)
-
-  claim are_grouped_into(tokens, result)
+  claim skip_nothing(result, text)
 
   words = read_words(text)
+  spec tokens = words.map(word => word.token)
   var phrases = List<Phrase>(), phrase = Phrase {}, is_lone_number = true
   for at, word in words {
     spec start = at - phrase.tokens.size
