@@ -47,6 +47,12 @@ test "a name on a size's second row still makes a marking ambiguous" {
   expect identify(table, name) is :undecided(Undecided { rims: [590, 597], .. })
 }
 
+test "700x28D isn't labeled for the rim of a 700C" {
+  table = SizeTable.read("size,markings\n28-622,700x28C\n28-587,700x28D")
+  expect identify(table, "700x28D") is :identified(Identified { label: "ETRTO 28-587", .. })
+  expect identify(example_table(), "700x28D") fails :not_in_table("700x28D")
+}
+
 test "a decimal with too many places isn't taken for a whole width and a rim" {
   expect identify(example_table(), "26 x 1,00571") fails :unreadable("00571")
 }

@@ -1,7 +1,7 @@
 // Measurements in inches, which keep the notation that they were written in.
 
 import scan { Scanner }
-import ./scanning { follows }
+import ./scanning { eaten, follows }
 
 // Four places hold a sixteenth exactly.
 pub type FourPlaces = Decimal(4)
@@ -31,10 +31,17 @@ fn measure(notation: Notation, inches: Int, part: Part) -> InchMeasure? {
 // Less than an inch, in the units of Inches.
 type Part = Int where 0 <= it < units_per_inch
 
+// The notation that a measure is written in, going by its characters alone.
+pub spec fn notation_of(written: [u8]) -> Notation {
+  if every byte in written { byte is '0'..='9' } { return :whole }
+  if every byte in written { byte is '0'..='9' | '.' | ',' } { :decimal } else { :fractional }
+}
+
 // Consumes a fractional or decimal measure, or nothing if none comes next.
 pub fn eat_measure(edit scanner: Scanner) -> InchMeasure? {
   claim follows(scanner, old scanner)
   claim (result is none) == (scanner.remaining() == old scanner.remaining())
+  claim if result is some(found) { found.notation == notation_of(eaten(scanner, old scanner)) }
 
   start = scanner
   if eat_fraction(edit scanner) is some(part) { return measure(:fractional, 0, part) }
@@ -51,6 +58,9 @@ pub fn eat_measure(edit scanner: Scanner) -> InchMeasure? {
 
 // Tires spell one and three eighths as 1 3/8, 1-3/8, 1.3/8 and 1⅜.
 fn eat_mixed_number(edit scanner: Scanner) -> InchMeasure? {
+  claim follows(scanner, old scanner)
+  claim if result is not none { notation_of(eaten(scanner, old scanner)) is :fractional }
+
   inches = try scanner.eat_while(digits).to_int()
   if not (scanner.eat("-") or scanner.eat(".")) { scanner.skip_while(" ") }
   measure(:fractional, inches, try eat_fraction(edit scanner))
@@ -60,6 +70,9 @@ const eighths: List<Text> = ["⅛", "¼", "⅜", "½", "⅝", "¾", "⅞"]
 
 // Only a ruler's fractions count, which tells them from a tube's ranges, such as 14/16 or 3/4.5.
 fn eat_fraction(edit scanner: Scanner) -> Part? {
+  claim follows(scanner, old scanner)
+  claim if result is not none { notation_of(eaten(scanner, old scanner)) is :fractional }
+
   for index, symbol in eighths {
     if scanner.eat(symbol) { return (index + 1) * units_per_inch / 8 }
   }
@@ -73,6 +86,9 @@ fn eat_fraction(edit scanner: Scanner) -> Part? {
 }
 
 fn eat_decimal(edit scanner: Scanner) -> InchMeasure? {
+  claim follows(scanner, old scanner)
+  claim if result is not none { notation_of(eaten(scanner, old scanner)) is :decimal }
+
   inches = scanner.eat_while(digits)
   if inches.is_empty() or not (scanner.eat(".") or scanner.eat(",")) { return none }
   places = scanner.eat_while(digits)

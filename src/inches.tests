@@ -10,6 +10,19 @@ test "each spelling of a fraction is fractional" {
   expect first_measure(text) == (InchMeasure { notation: :fractional, value: 1.75 }, "")
 }
 
+test "each fraction's symbol has its own value" {
+  (symbol, spelled) = each(
+    ("⅛", "1/8"),
+    ("¼", "1/4"),
+    ("⅜", "3/8"),
+    ("½", "1/2"),
+    ("⅝", "5/8"),
+    ("¾", "3/4"),
+    ("⅞", "7/8"),
+  )
+  expect first_measure(symbol) == first_measure(spelled)
+}
+
 test "each spelling of a decimal is decimal" {
   text = each("1.75", "1,75", "1.750")
   expect first_measure(text) == (InchMeasure { notation: :decimal, value: 1.75 }, "")

@@ -172,13 +172,33 @@ fn eat_filler(edit scanner: Scanner) -> Bool {
   eat_any(edit scanner, ["etrto:", "etrto", "iso:", "iso"])
 }
 
-// Separators and slashes can be left out of the phrases, so nothing else may be taken for one.
+// What each token can stand for. This repeats `symbol` on purpose, so that a slip there is caught.
 spec fn Token.may_be_spelled(self, piece: [u8]) -> Bool {
   match self {
+    :number(value) => piece.parse_digits(10) == value
+    :millimeters(value) => any end in 0..piece.size {
+      piece[..end].parse_digits(10) == value
+        and (piece[end..].equals_no_case_ascii("mm") or piece[end..].equals_no_case_ascii(" mm"))
+    }
+    :inches(measure) => any end in 0..=piece.size {
+      inches.notation_of(piece[..end]) == measure.notation
+        and (end == piece.size or is_inch_mark(piece[end..]))
+    }
+    :worn => piece == "?"
+    :letter(:a) => piece is ['A' | 'a']
+    :letter(:b) => piece is ['B' | 'b']
+    :letter(:c) => piece is ['C' | 'c']
+    :letter(:d) => piece is ['D' | 'd']
+    :times => piece is ['x' | 'X' | '*'] or piece == "×"
+    :dash => piece == "-" or piece == "–"
+    :slash => piece == "/"
     :separator => piece is [';' | ',' | '(' | ')' | '\n']
-    :slash => piece is ['/']
-    else => true
+    :other => true
   }
+}
+
+spec fn is_inch_mark(piece: [u8]) -> Bool {
+  piece == "\"" or piece == "''" or piece == "”" or piece == "\u{2033}"
 }
 
 fn eat_token(edit scanner: Scanner) -> Token {
@@ -187,7 +207,9 @@ fn eat_token(edit scanner: Scanner) -> Token {
   claim result.may_be_spelled(eaten(scanner, old scanner))
 
   if inches.eat_measure(edit scanner) is some(measure) {
+    spec after_number = scanner
     _ = eat_inch_mark(edit scanner)
+    proof scanning.eaten_in_two(scanner, after_number, old scanner)
     return :inches(measure)
   }
 
@@ -197,8 +219,12 @@ fn eat_token(edit scanner: Scanner) -> Token {
   // Without this, 26 x 1,00571 would be 26 x 1 and 571, since it has too many places for a decimal.
   if digits.size > 3 { return :other }
   value = Millimeters.read(digits) else return :other
+  spec after_digits = scanner
+  prove eaten(scanner, old scanner) == digits.bytes
   if eat_any(edit scanner, ["mm", " mm"]) { return :millimeters(value) }
   if not eat_inch_mark(edit scanner) { return :number(value) }
+  prove inches.notation_of(digits) is :whole
+  proof scanning.eaten_in_two(scanner, after_digits, old scanner)
   :inches(inches.whole(value) else return :other)
 }
 
@@ -216,6 +242,13 @@ table symbol(char: Char) -> Token {
 }
 
 fn eat_inch_mark(edit scanner: Scanner) -> Bool {
+  claim follows(scanner, old scanner)
+  claim if result {
+    is_inch_mark(eaten(scanner, old scanner))
+  } else {
+    scanner.remaining() == old scanner.remaining()
+  }
+
   eat_any(edit scanner, ["\"", "''", "”", "\u{2033}"])
 }
 

@@ -32,3 +32,13 @@ test tokens_of {
   "99999999999999999999" => [:other]
   "é"                    => [:other]
 }
+
+test "each French letter is read as itself" {
+  expect tokens_of(each("ABCD", "abcd")) == [:letter(:a), :letter(:b), :letter(:c), :letter(:d)]
+}
+
+test "each inch mark is part of its number" {
+  mark = each("\"", "''", "”", "\u{2033}")
+  expect tokens_of("2{mark}") == [:inches(InchMeasure { notation: :whole, value: 2 })]
+  expect tokens_of("2.0{mark}") == [:inches(InchMeasure { notation: :decimal, value: 2 })]
+}

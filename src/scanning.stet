@@ -13,3 +13,12 @@ pub spec fn follows(later: Scanner, earlier: Scanner) -> Bool {
 pub spec fn eaten(later: Scanner, earlier: Scanner) -> [u8] {
   earlier.rest.bytes[..max(earlier.rest.size - later.rest.size, 0)]
 }
+
+pub proof fn eaten_in_two(last: Scanner, middle: Scanner, first: Scanner) {
+  require follows(last, middle), follows(middle, first)
+
+  spec cut = eaten(middle, first).size
+
+  claim eaten(last, first)[..cut] == eaten(middle, first)
+  claim eaten(last, first)[cut..] == eaten(last, middle)
+}
