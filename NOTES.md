@@ -3,6 +3,7 @@
 ## Open questions
 - **Is "one candidate" one size, or one rim?** `700C` leaves several widths, all on a 622 mm rim. The library takes the stricter reading: it declares a rim only when one size remains, width included. Otherwise it lists the possible sizes and rims, even if that's a single rim.
 - **Should a metric marking that the table lacks be believed?** It isn't, since `28-662` is more likely a slip than a new rim. A real size that's missing needs a row in the table.
+- **Should `28` or `28 x ?` also be read as a width in millimeters?** Each is only read as a diameter in inches, which it nearly always is. But if it's what's left of `28-630` or `28x630`, the tire's real size is ruled out, and `28 x ?; ? x 1 1/8` is labeled 28-622 by the sample table. Volunteers should type such a width as `28-?` or `28mm`.
 
 ## Rules that must always hold
 1. A decimal width is never taken for a fractional one, or the reverse: 26 x 1.75 isn't 26 x 1 3/4.

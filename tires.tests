@@ -1,4 +1,5 @@
 import ./src/examples { example_table, spell }
+import ./src/inches { InchMeasure }
 
 fn verdict_on(typed: Str) -> Text {
   match identify(example_table(), typed) {
@@ -65,6 +66,64 @@ test "the order of the markings doesn't change the sizes" {
   pool = ["26", "26 x 1 3/8", "650A", "?-590", "37mm"]
   (first, second) = (each(pool), each(pool))
   expect verdict_on("{first}; {second}") == verdict_on("{second}; {first}")
+}
+
+fn spell_width(width: InchMeasure) -> Text {
+  if width.notation is :decimal { return width.value.text() }
+  if width.notation is :whole { return width.value.text().without_trailing_zeros() }
+
+  eighths = width.value.units / 1250
+  inches = if eighths < 8 { "" } else { "{eighths / 8} " }
+  inches + ["", "1/8", "1/4", "3/8", "1/2", "5/8", "3/4", "7/8"][eighths % 8]
+}
+
+// What a volunteer might read on a tire of this size, whole or partly worn.
+fn readable_on(entry: Entry) -> List<Text> {
+  (width, rim) = (entry.size.width, entry.size.rim)
+  var texts: List<Text> = [
+    "{width}-{rim}",
+    "{rim}x{width}",
+    "?-{rim}",
+    "{width}-?",
+    "{rim}",
+    "{width}mm",
+  ]
+  for name in entry.french_names {
+    letter = name.letter.map(printed => printed.name) else ""
+    texts.push("{name.diameter}x{name.width}{letter}")
+    texts.push("{name.diameter}x{name.width}")
+    texts.push("{name.diameter}{letter}")
+    texts.push("?x{name.width}{letter}")
+  }
+
+  for name in entry.inch_names {
+    diameter = name.diameter.text().without_trailing_zeros()
+    widths = name.widths.map(spell_width)
+    texts.push(diameter)
+    texts.push("{diameter} x {widths.reversed().join(" x ")}")
+    texts.push("{diameter} x {widths[0]}")
+    texts.push("? x {widths[0]}")
+  }
+
+  texts
+}
+
+test "no two markings from a tire, however worn, rule out its real size" {
+  table = example_table()
+  for entry in table.entries {
+    texts = readable_on(entry)
+    for at, first in texts {
+      for second in texts[at..] {
+        offered: List<TireSize> = match identify(table, "{first}; {second}") {
+          :identified(tire) => [tire.size]
+          :undecided(choices) => choices.sizes
+          :conflicting(_) => []
+        }
+
+        expect offered.has(entry.size)
+      }
+    }
+  }
 }
 
 test "a label that's typed as a marking identifies its size" (

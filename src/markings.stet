@@ -21,8 +21,35 @@ pub data French {
 // so 12 1/2 and 12.5 are the same.
 pub data Inch { diameter: Inches? = none, widths: List<InchMeasure> = [] }
 
+// Whether the marking has what the token says. A sign between numbers, or a ?, says nothing.
+spec fn Marking.keeps(self, token: Token) -> Bool {
+  if token is :times | :dash | :worn { return true }
+  if token is :letter(letter) { return self is :french(french) and french.letter == letter }
+
+  match self {
+    :metric(Metric { width, rim }) =>
+      token.as_millimeters() is some(value) and (width == value or rim == value)
+    :french(French { diameter, width, .. }) =>
+      token.as_millimeters() is some(value) and (diameter == value or width == value)
+    :inch(Inch { diameter, widths }) =>
+      token.as_inches() is some(measure) and (diameter == measure.value or widths.has(measure))
+  }
+}
+
 // Returns none unless all the tokens make one marking, of which something could be read.
 pub fn parse(tokens: [Token]) -> Marking? {
+  // No number or letter is lost, and an unknown word is never passed over.
+  claim if result is some(marking) {
+    every token in tokens { marking.keeps(token) }
+  }
+
+  // An inch width is one that was typed, in the notation that it was typed in.
+  claim if result is some(:inch(inch)) {
+    every width in inch.widths {
+      any token in tokens { token.is_measure(width) }
+    }
+  }
+
   if tokens.all(token => token is :worn | :times | :dash) { return none }
   if parse_inch(tokens) is some(inch) { return :inch(inch) }
   if parse_metric(tokens) is some(metric) { return :metric(metric) }
@@ -39,6 +66,17 @@ fn parse_inch(tokens: [Token]) -> Inch? {
 }
 
 fn inch_of(diameter: Token, widths: [Token]) -> Inch? {
+  claim if result is some(inch) {
+    (diameter is :worn
+        or (diameter.as_inches() is some(measure) and inch.diameter == measure.value))
+      and (every token in widths {
+        token is :worn or (token.as_inches() is some(width) and inch.widths.has(width))
+      })
+      and every width in inch.widths {
+        any token in widths { token.is_measure(width) }
+      }
+  }
+
   var inch = Inch {}
   if diameter is not :worn { inch.diameter = (try diameter.as_inches()).value }
   for width in widths {

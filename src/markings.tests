@@ -46,6 +46,33 @@ test "part of a marking is enough" {
   expect read("37-?") == :metric(Metric { width: 37 })
 }
 
+type Width = Int where 10 <= it < 100
+type Diameter = Int where 100 <= it <= 999
+
+test "each number of a metric or French marking is read into its own place" (
+  width: Width,
+  diameter: Diameter,
+  letter: Letter?,
+) {
+  expect read("{width}-{diameter}") == :metric(Metric { width, rim: diameter })
+  expect read("{width}x{diameter}") == :metric(Metric { width, rim: diameter })
+
+  suffix = letter.map(printed => printed.name) else ""
+  expect read("{diameter}x{width}{suffix}") == :french(French { diameter, width, letter })
+  expect read("{diameter}{suffix}-{width}") == :french(French { diameter, width, letter })
+  expect read("{diameter}{suffix}") == :french(French { diameter, letter })
+  expect read("?x{width}{suffix}") == :french(French { width, letter })
+}
+
+test "a number with little around it goes by how large it is" {
+  expect read(each("99", "99 x ?")) == inch(99, [])
+  expect read(each("100", "100 x ?")) == :french(French { diameter: 100 })
+  expect read("89mm") == :french(French { width: 89 })
+  expect read("90mm") == :french(French { diameter: 90 })
+  expect read("? x 9") == inch(none, [whole(9)])
+  expect read("? x 10") == :french(French { width: 10 })
+}
+
 test "what isn't a marking is refused" {
   text = each(
     "?",

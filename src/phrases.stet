@@ -21,10 +21,24 @@ pub type Token =
   | other  // No marking has one of these, so its phrase will be refused.
 
 pub fn Token.as_millimeters(self) -> Millimeters? {
+  claim every value: Millimeters {
+    (result == value) == (self == :number(value) or self == :millimeters(value))
+  }
+
   if self is :number(value) | :millimeters(value) { value } else { none }
 }
 
+// Whether the token is this many inches, in this notation.
+pub spec fn Token.is_measure(self, measure: InchMeasure) -> Bool {
+  self == :inches(measure)
+    or (self is :number(value)
+      and measure.notation is :whole
+      and measure.value.units == value * 10_000)
+}
+
 pub fn Token.as_inches(self) -> InchMeasure? {
+  claim if result is some(measure) { @is_measure(measure) }
+
   match self {
     :number(value) => inches.whole(value)
     :inches(measure) => measure
