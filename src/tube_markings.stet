@@ -27,6 +27,24 @@ pub data InchRange { diameter: Inches, widths: List<InchMeasure> }
 
 // Returns all the markings of one tube, or none if it has none or any of them can't be read.
 pub fn parse_all(typed: [u8]) -> List<TubeMarking>? {
+  spec found = phrases.split(typed.utf8_lossy())
+
+  // No marking is skipped, since the one that's lost could be the metric one that settles the rim.
+  claim if result is some(tube) {
+    every phrase in found {
+      parse(phrase.tokens) is some(own) and every marking in own { tube.has(marking) }
+    }
+  }
+
+  claim if result is some(tube) {
+    every marking in tube {
+      any phrase in found { parse(phrase.tokens) is some(own) and own.has(marking) }
+    }
+  }
+
+  claim (result is none)
+    == (found.is_empty() or any phrase in found { parse(phrase.tokens) is none })
+
   var parsed = List<TubeMarking>()
   for phrase in phrases.split(typed.utf8_lossy()) { parsed.append(try parse(phrase.tokens)) }
   if parsed.is_empty() { none } else { parsed }
@@ -34,6 +52,25 @@ pub fn parse_all(typed: [u8]) -> List<TubeMarking>? {
 
 // A phrase is one marking, except that 27.5/29 x 2.1-2.4 is one for each diameter.
 fn parse(tokens: [Token]) -> List<TubeMarking>? {
+  claim if result is some(own) { not own.is_empty() }
+
+  // No range has both a decimal and a fraction, or it could cover tires of either series.
+  claim if result is some(own) {
+    every marking in own {
+      if marking is :inch(range) {
+        (every width in range.widths { width.notation is not :decimal })
+          or (every width in range.widths { width.notation is not :fractional })
+      }
+    }
+  }
+
+  // A letter is never lost, since a range with none covers more rims.
+  claim if result is some([:french(range)]) {
+    every token in tokens {
+      if token is :letter(letter) { range.letter == letter }
+    }
+  }
+
   // A worn part would make the tube seem to fit more tires than it does.
   if tokens.has(:worn) { return none }
   if markings.parse(tokens) is some(:inch(inch)) and inch.widths.size == 2 {
@@ -73,6 +110,12 @@ fn parse_metric(before: [Token], after: [Token]) -> MetricRange? {
 
 // The letter may follow any of the numbers, or several, as in 700x25C-32C.
 fn parse_french(before: [Token], after: [Token]) -> FrenchRange? {
+  claim if result is some(range) {
+    every token in before + after {
+      if token is :letter(letter) { range.letter == letter }
+    }
+  }
+
   [first] = without_letters(before) else return none
   (diameter, widths) = (try first.as_millimeters(), try parse_span(without_letters(after)))
   if diameter <= widths.high or diameter < smallest_rim { return none }
