@@ -69,6 +69,7 @@ test "a number with little around it goes by how large it is" {
   expect read(each("100", "100 x ?")) == :french(French { diameter: 100 })
   expect read("89mm") == :french(French { width: 89 })
   expect read("90mm") == :french(French { diameter: 90 })
+  expect read("120-120") == :french(French { diameter: 120, width: 120 })
   expect read("? x 9") == inch(none, [whole(9)])
   expect read("? x 10") == :french(French { width: 10 })
 }

@@ -13,6 +13,7 @@ test phrase_texts {
   "47-559,26 x 1,75"              => ["47-559", "26 x 1,75"]
   "700x25/32C 25/32-622/630"      => ["700x25/32C", "25/32-622/630"]
   "27.5/29 x 1.75 / 2.125"        => ["27.5/29 x 1.75 / 2.125"]
+  "700x28C 10/16-622"             => ["700x28C", "10/16-622"]
   "28 622"                        => ["28 622"]
   "26 x 1 3/9"                    => ["26 x 1 3/9"]
   "25 32-622"                     => ["25 32-622"]
@@ -21,7 +22,26 @@ test phrase_texts {
   "26 x 1 3/8 S-6"                => ["26 x 1 3/8 S-6"]
 }
 
+test "a range or a mistyped marking isn't cut into markings that could each be believed" {
+  text = each(
+    "28/47 - 622/635",
+    "700x25 / 32C",
+    "20/25 32-622",
+    "26 x 1 1/3",
+    "26 x 1 9/8",
+    "700C28-622",
+    "700x28/C-622",
+  )
+  expect phrase_texts(text) == [text]
+}
+
+test "a space or a slash divides full markings, whatever kind of number the second begins with" {
+  (divider, second) = (each(" ", "/", " / ", " ISO: "), each("47-559", "28mm-622", "27.5 x 2"))
+  expect phrase_texts("700x28C{divider}{second}") == ["700x28C", second]
+}
+
 test tokens_of {
+  "xX*"                  => [:times, :times, :times]
   "700×28c"              => [:number(700), :times, :number(28), :letter(:c)]
   "28 MM\u{a0}– ?"       => [:millimeters(28), :dash, :worn]
   `26"`                  => [:inches(InchMeasure { notation: :whole, value: 26 })]

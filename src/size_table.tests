@@ -60,6 +60,13 @@ test "a spreadsheet's export is read, whatever is in its other columns" {
   expect SizeTable.read(exported).entries == SizeTable.read("size,markings\n47-559,26x1.75").entries
 }
 
+test "a cell may have several lines" {
+  csv_text = "size,markings\n37-590,\"26 x 1 3/8\n650x35A\"\n"
+  expect SizeTable.read(csv_text).entries
+    == SizeTable.read("size,markings\n37-590,26 x 1 3/8; 650x35A").entries
+  expect refusal(csv_text + "37,") == `4: "37" isn't a size such as 37-590`
+}
+
 test "a size has to be metric and complete" {
   size = each("", "700x28C", "622-28", "?-622", "28-622; 32-622", "28.5-622")
   expect refusal("size,markings\n23-622,\n{size},") == "3: \"{size}\" isn't a size such as 37-590"

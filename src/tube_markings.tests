@@ -28,6 +28,11 @@ test "metric ranges" {
     == only(:metric(MetricRange { widths: span(37, 37), rims: span(590, 590) }))
 }
 
+test "a metric range's rims are real ones, above its widths and less than half as large again" {
+  expect parse_all(each("47-400/599", "47-90", "119-120")) is some([:metric(_)])
+  expect parse_all(each("47-400/600", "47-89", "120-120", "47/120-120")) is none
+}
+
 test "inch ranges" {
   one = InchMeasure { notation: :whole, value: 1 }
   expect parse_all("26 x 1.75-2.125") == inch([26], [decimal(1.75), decimal(2.125)])
@@ -57,6 +62,7 @@ test "a tube is refused if any marking is incomplete or makes no sense" {
     "26 x 2.1-1.75",
     "26 x 1.25-1 3/4",
     "700x25B-32C",
+    "650/700x25C",
     "25-32/622",
     "25-32/622-630",
     "100-120/559",
