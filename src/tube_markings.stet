@@ -22,7 +22,7 @@ pub data MetricRange { widths: Span, rims: Span }
 // Such as 700x25-32C.
 pub data FrenchRange { diameter: Millimeters, widths: Span, letter: Letter? }
 
-// Such as 26 x 1.75-2.125. The widths are those that were printed, from the narrowest up.
+// Such as 26 x 1.75-2.125. The widths are its ends, and any between that add a notation.
 pub data InchRange { diameter: Inches, widths: List<InchMeasure> }
 
 // Returns all the markings of one tube, or none if it has none or any of them can't be read.
@@ -95,7 +95,27 @@ fn parse_inch(before: [Token], after: [Token]) -> List<InchRange>? {
   // A range from a decimal to a fraction would join two series of rims.
   notations = widths.map(width => width.notation)
   if notations.has(:decimal) and notations.has(:fractional) { return none }
-  diameters.map(diameter => InchRange { diameter, widths })
+  outline = outline_of(widths)
+  diameters.map(diameter => InchRange { diameter, widths: outline })
+}
+
+// Keeps the first width in each notation, and the last of all. Each diameter gets its own copy, so
+// with all of them kept, a long enough line would use up the memory.
+fn outline_of(widths: [InchMeasure]) -> List<InchMeasure> {
+  claim result.first() == widths.first() and result.last() == widths.last()
+  claim every kept in result { widths.has(kept) }
+  claim every width in widths {
+    any kept in result { kept.notation == width.notation }
+  }
+
+  var outline = List<InchMeasure>()
+  for at, width in widths {
+    if at == widths.size - 1 or outline.all(kept => kept.notation != width.notation) {
+      outline.push(width)
+    }
+  }
+
+  outline
 }
 
 fn parse_metric(before: [Token], after: [Token]) -> MetricRange? {

@@ -44,6 +44,12 @@ test "inch ranges" {
     == only(:three_part(Inch { diameter: 28, widths: [fraction(1.625), fraction(1.375)] }))
 }
 
+test "a long series of widths is kept as its ends and its notations" {
+  two = InchMeasure { notation: :whole, value: 2 }
+  expect parse_all("26/29 x 1.5/{"1.75/".repeat(1000)}2/2.1/2.125")
+    == inch([26, 29], [decimal(1.5), two, decimal(2.125)])
+}
+
 test "a box may have several markings" {
   expect parse_all("700x28-32C / 27 x 1 1/8-1 1/4 28/32-622/630")?.size == 3
 }

@@ -41,3 +41,12 @@ yes '700x28C' | head -n 100000 > "$work/tubes.txt"
 tr '\n' ' ' < "$work/tubes.txt" > "$work/typed"
 "$work/stock" examples/sizes.csv "$work/tubes.txt" < "$work/typed" > "$work/answers"
 test "$(grep -c '^  suitable tube' "$work/answers")" = 100000
+
+# One tube with 100,000 diameters and as many widths.
+{
+  yes '26/' | head -n 100000
+  echo '26 x 1.5'
+  yes '/1.75' | head -n 100000
+} | tr -d '\n' > "$work/tubes.txt"
+echo 47-559 | "$work/stock" examples/sizes.csv "$work/tubes.txt" > "$work/answers"
+grep -q '^  suitable tube 1: ' "$work/answers"
