@@ -56,12 +56,40 @@ It's a CSV file with a metric size on each row, and the inch and French markings
 
 ## What's proved, and what's tested
 
-These are proved, for any table:
+These are proved, for any table and any text.
 
+**Labels**
 - A label reads back as the same size.
+
+**Typed text**
+- All of it goes into the markings, apart from spaces, ETRTO and ISO with or without a colon, and a `;`, `,`, parenthesis, slash or line break outside a marking. A tire's marking keeps each of its numbers and letters, or else is refused.
+- Whole numbers and the letters A to D are read as what they spell. An inch width is whole if it's all digits, decimal if it has only a point or comma besides, and otherwise fractional.
+
+**Tires**
+- A marking matches a size exactly when each part that could be read agrees with that size, or with one of its names. An inch width only matches in its own notation, and a French letter only a name with that letter.
 - The sizes that are offered are exactly those in the table on which every marking agrees. A rim is declared exactly when there's one of them, and it's never another rim than a marking such as `37-590` gives.
-- An inch width that was read as decimal, fractional or whole only matches a size that the table lists in the same notation. A tube's inch range never matches a size that has no width in a notation that the range uses.
-- A tube with metric markings is suitable exactly when one of them includes the tire's width and rim. Any other tube is suitable only by a marking that matches no other rim in the table.
+- An undecided verdict has each of its sizes' rims once, from the smallest up. A conflict has every marking, in order, with just the sizes that it can mean.
+- Text is refused exactly when it has no marking, or one that's unreadable or matches no size. The refusal names the first unreadable one, or else the first that matches none.
+
+**Tubes** (the rules are in [src/tube_rules.stet](src/tube_rules.stet))
+- A tube with metric markings is suitable exactly when one of them includes the tire's width and rim, and is never doubtful.
+- Any other tube is suitable exactly when one marking includes the tire and could mean no other rim in the table. Failing that, it's doubtful exactly when a marking includes the tire, if only by one of its two inch widths.
+- A tube is unreadable exactly when it has no marking, or one that can't be read. Each list is in the stock's order, with no repeats.
+- An inch range never has both a decimal and a fraction, and only includes widths in a notation that it uses. A French range keeps its letter, and then only includes names with that letter.
+
+**The table**
+- As many rows are read as the file has after its header. Every marking on a row becomes a name of its size, and joining rows neither loses nor adds a size or a name.
+
+**Crashes**
 - No table or typed text makes the library panic, short of running out of memory.
 
-Reading markings and the table from text is only tested, and that includes telling a decimal from a fraction. So is the rest of what one marking or range matches. The C side is tested by `test/hosts.sh`, which also types the label of every possible size back in as a marking.
+These are only tested:
+
+- Where one marking ends and the next begins, and how it's spelled in a refusal or a conflict.
+- Which spellings are readable, what kind of marking each is, and which number is the width, the diameter or the end of a range. The proofs on tires and tubes start from that reading. So it's proved that losing a part of a marking loses no size, but only tested that what's left is read as the right part.
+- The value of a decimal or a fraction.
+- Finding a row's cells by their columns, reading its size, and when and how a table is refused.
+- That sizes are listed in the table's order.
+- The C side, by `test/hosts.sh`, which also types the label of every possible size back in as a marking.
+
+The limits on a size that C builds are checked on every call. Nothing checks that your table is right.
