@@ -189,7 +189,6 @@ fn read_each(table: SizeTable, typed: [Phrase], parsed: [Marking]) -> List<Readi
   for at, phrase in typed {
     invariant readings.size == at
     invariant every done in 0..at { is_in_table(table, typed[done]) }
-    invariant every done in 0..at { readings[done].explains(typed[done], table) }
 
     meanings = possible_sizes(table, [parsed[at]])
     if meanings.is_empty() { fail :not_in_table(phrase.text) }

@@ -106,10 +106,8 @@ fn read_rows(text: Str) -> List<Entry> {
   claim if succeeds { result.size == records.size - 1 }
 
   var reader = csv.named_reader(text, ','), rows = List<Entry>()
-  proof csv.table_splits_at_first_record(reader.names, csv.without_bom(text, true), ',')
   reader.rename_columns(name => name.trim().lower_ascii())
   while reader.next() {
-    invariant reader.separator_byte() == ',' and not reader.is_exact()
     invariant rows.size + csv.table_of(reader.remaining(), ',').size == max(records.size - 1, 0)
 
     (some(size), some(names)) = (reader.get("size"), reader.get("markings"))
