@@ -63,7 +63,7 @@ These are proved, for any table and any text.
 
 **Typed text**
 - All of it goes into the markings, apart from spaces, ETRTO and ISO with or without a colon, and a `;`, `,`, parenthesis, slash or line break outside a marking. A tire's marking keeps each of its numbers and letters, or else is refused.
-- Whole numbers and the letters A to D are read as what they spell. An inch width is whole if it's all digits, decimal if it has only a point or comma besides, and otherwise fractional.
+- Whole numbers and the letters A to D are read as what they spell. On a tire or a tube, an inch width is whole if it's all digits, decimal if it has only a point or comma besides, and otherwise fractional.
 
 **Tires**
 - A marking matches a size exactly when each part that could be read agrees with that size, or with one of its names. An inch width only matches in its own notation, and a French letter only a name with that letter.

@@ -50,6 +50,12 @@ pub fn parse_all(typed: [u8]) -> List<TubeMarking>? {
   if parsed.is_empty() { none } else { parsed }
 }
 
+spec fn are_among(widths: [InchMeasure], tokens: [Token]) -> Bool {
+  every width in widths {
+    any token in tokens { token.is_measure(width) }
+  }
+}
+
 // A phrase is one marking, except that 27.5/29 x 2.1-2.4 is one for each diameter.
 fn parse(tokens: [Token]) -> List<TubeMarking>? {
   claim if result is some(own) { not own.is_empty() }
@@ -60,6 +66,17 @@ fn parse(tokens: [Token]) -> List<TubeMarking>? {
       if marking is :inch(range) {
         (every width in range.widths { width.notation is not :decimal })
           or (every width in range.widths { width.notation is not :fractional })
+      }
+    }
+  }
+
+  // An inch width is one that was typed, in the notation that it was typed in.
+  claim if result is some(own) {
+    every marking in own {
+      match marking {
+        :inch(range) => are_among(range.widths, tokens)
+        :three_part(inch) => are_among(inch.widths, tokens)
+        else => true
       }
     }
   }
@@ -88,6 +105,10 @@ fn parse(tokens: [Token]) -> List<TubeMarking>? {
 }
 
 fn parse_inch(before: [Token], after: [Token]) -> List<InchRange>? {
+  claim if result is some(ranges) {
+    every range in ranges { are_among(range.widths, after) }
+  }
+
   diameters = try parse_series(before, token => token.as_inches()?.value)
   widths = try parse_series(after, markings.inch_width)
   if not widths.map(width => width.value).is_sorted() { return none }
@@ -158,7 +179,13 @@ fn parse_span(tokens: [Token]) -> Span? {
 }
 
 // Reads one value, or several with a dash or a slash between them.
-fn parse_series<T: Owned>(tokens: [Token], value_of: fn(Token) -> T?) -> List<T>? {
+fn parse_series<T: Owned>(tokens: [Token], value_of: pure fn(Token) -> T?) -> List<T>? {
+  claim if result is some(series) {
+    every value in series {
+      any token in tokens { identical(value_of(token), some(value)) }
+    }
+  }
+
   var values = List<T>()
   for part in tokens.split_where(token => token is :dash | :slash) {
     [token] = part else return none
