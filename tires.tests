@@ -1,5 +1,6 @@
 import ./src/examples { example_table, spell }
 import ./src/inches { InchMeasure }
+import ./src/size_table { BadTable }
 
 fn verdict_on(typed: Str) -> Text {
   match identify(example_table(), typed) {
@@ -56,6 +57,17 @@ test "700x28D isn't labeled for the rim of a 700C" {
 
 test "a decimal with too many places isn't taken for a whole width and a rim" {
   expect identify(example_table(), "26 x 1,00571") fails :unreadable("00571")
+}
+
+test "a table's name isn't cut in two at a no-break space" {
+  expect SizeTable.read(
+    "size,markings\n37-622,28 x 1\u{a0}5/8 x 1 3/8\n37-642,28 x 1 3/8"
+  ) fails BadTable { line: 2, .. }
+}
+
+test "a decimal with a space after its comma isn't taken for a whole width and a diameter" {
+  table = SizeTable.read("size,markings\n54-400,20 x 2\n56-406,20 x 2.20")
+  expect identify(table, "20 x 2, 20") fails :unreadable("20 x 2, 20")
 }
 
 test "bytes that aren't UTF-8 are refused" {

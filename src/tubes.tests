@@ -35,6 +35,11 @@ test "decimal and fractional ranges don't cover each other's tires" {
   expect fit(47, 559, "26 x 1 3/4") == :unsuitable
 }
 
+test "a misspelled fraction isn't taken for a decimal range" {
+  expect fit(47, 507, each("24 x 1,3/8", "24 x 1.3 / 8")) == :unreadable
+  expect fit(40, 622, "28 x 1,5/8 x 1 3/8") == :unreadable
+}
+
 test "a tube that could be for another rim is doubtful until another marking settles it" {
   expect fit(37, each(590, 597), "26 x 1 3/8") == :doubtful
   expect fit(40, each(622, 635), "700x38-40") == :doubtful
