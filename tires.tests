@@ -1,6 +1,7 @@
 import ./src/examples { example_table, spell }
 import ./src/inches { InchMeasure }
 import ./src/size_table { BadTable }
+import ./src/tube_markings
 
 fn verdict_on(typed: Str) -> Text {
   match identify(example_table(), typed) {
@@ -68,6 +69,45 @@ test "a table's name isn't cut in two at a no-break space" {
 test "a decimal with a space after its comma isn't taken for a whole width and a diameter" {
   table = SizeTable.read("size,markings\n54-400,20 x 2\n56-406,20 x 2.20")
   expect identify(table, "20 x 2, 20") fails :unreadable("20 x 2, 20")
+}
+
+// The markings that `identify` and the table would go by, or none if they'd refuse the text.
+fn tire_markings(text: Str) -> List<Marking>? {
+  parse_all(phrases.split(text)) catch _ { none }
+}
+
+fn expect_same_or_refused(typed: Str, meant: Str) {
+  expect tire_markings(typed) is none or tire_markings(typed) == tire_markings(meant)
+
+  tube = tube_markings.parse_all(typed)
+  expect tube is none or tube == tube_markings.parse_all(meant)
+}
+
+test "however a fraction is spaced or joined, it's never read as anything else" {
+  joint = each("", " ", "\t", "\u{a0}", "\u{202f}", ".", ". ", ",", ", ", "-", " - ", "–", "\" ")
+  slash = each("/", " /", "/ ", " / ", "\u{a0}/\u{a0}")
+  for whole in ["", "1", "2"] {
+    for (numerator, denominator) in [(1, 2), (3, 4), (5, 8), (7, 8), (9, 16)] {
+      typed = "{whole}{if whole == "" { "" } else { joint }}{numerator}{slash}{denominator}"
+      meant = "{whole} {numerator}/{denominator}"
+      for shape in ["28 x W", "28 x W x 1 3/8", "28 x 1/4-W", "28 x W-3 1/2", "28 x W 37-622"] {
+        expect tube_markings.parse_all(shape.replace("W", meant)) is not none
+        expect_same_or_refused(shape.replace("W", typed), shape.replace("W", meant))
+      }
+    }
+  }
+}
+
+test "however a decimal is spaced, it's never read as anything else" {
+  mark = each(".", ". ", " .", ",", ", ", " ,", " , ", ",\u{a0}")
+  for places in ["0", "5", "10", "25", "75", "125"] {
+    for shape in ["28 x W", "28 x W; 37-622", "28 x W (700C)", "28 x 1.0-W", "? x W"] {
+      expect_same_or_refused(
+        shape.replace("W", "2{mark}{places}"),
+        shape.replace("W", "2.{places}"),
+      )
+    }
+  }
 }
 
 test "bytes that aren't UTF-8 are refused" {
