@@ -16,6 +16,7 @@
 ## Other rules
 - A whole inch width is a notation of its own, so `26 x 2` matches neither `26 x 2.0` in the table nor a tube's `1.75-2.125`. A diameter goes by its value alone, so 12 1/2 is 12.5.
 - Fractions are halves, quarters, eighths or sixteenths, in lowest terms. `13/8` is refused, and `1.1/2` is one and a half, even on a tube.
+- A fraction that's spaced or joined in another way, such as `1,3/8` or `1.3 / 8`, is refused. So is `20 x 2, 20`, which may be a decimal.
 - A whole number with more than three digits is refused, even if it begins with zeros.
 - The two widths of `28 x 1 5/8 x 1 3/8` may come in either order, and `28 x 1 3/8` may be that marking with one worn away. A tube's range that has only one of the two is doubtful.
 - A diameter in millimeters with no letter, as in `700x28` or `590`, may be French or the rim's own. A lone number under 100 is a diameter in inches, and a lone `28mm` is a French or metric width.

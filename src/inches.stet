@@ -68,7 +68,12 @@ fn eat_mixed_number(edit scanner: Scanner) -> InchMeasure? {
 
 const eighths: List<Text> = ["⅛", "¼", "⅜", "½", "⅝", "¾", "⅞"]
 
-// Only a ruler's fractions count, which tells them from a tube's ranges, such as 14/16 or 3/4.5.
+// Only a ruler's fractions count, which tells them from a tube's ranges, such as 14/16.
+fn is_on_ruler(numerator: Int, denominator: Int) -> Bool {
+  denominator is 2 | 4 | 8 | 16 and 0 < numerator < denominator and numerator % 2 == 1
+}
+
+// A point after it makes it a range, such as 3/4.5.
 fn eat_fraction(edit scanner: Scanner) -> Part? {
   claim follows(scanner, old scanner)
   claim if result is not none { notation_of(eaten(scanner, old scanner)) is :fractional }
@@ -80,8 +85,7 @@ fn eat_fraction(edit scanner: Scanner) -> Part? {
   numerator = try scanner.eat_while(digits).to_int()
   if not scanner.eat("/") { return none }
   denominator = try scanner.eat_while(digits).to_int()
-  if denominator is not 2 | 4 | 8 | 16 or scanner.eat(".") { return none }
-  if not 0 < numerator < denominator or numerator % 2 == 0 { return none }
+  if not is_on_ruler(numerator, denominator) or scanner.eat(".") { return none }
   numerator * units_per_inch / denominator
 }
 
@@ -95,4 +99,52 @@ fn eat_decimal(edit scanner: Scanner) -> InchMeasure? {
   if places.is_empty() { return none }
   value = try Inches.of(try FourPlaces.read("{inches}.{places}"))
   InchMeasure { notation: :decimal, value }
+}
+
+// Consumes what looks like a fraction but isn't spelled as one, such as 1,3/8 or 1.3 / 8. Its
+// pieces could otherwise be believed as other numbers, such as the range from 1.3 to 8.
+pub fn eat_misspelled_fraction(edit scanner: Scanner) -> Bool {
+  claim follows(scanner, old scanner)
+  claim result == (scanner.remaining() < old scanner.remaining())
+
+  spelling = scanner.rest.first_bytes(loose_fraction_size(scanner.rest) else return false)
+  var strict = copy scanner
+  if eat_measure(edit strict)?.notation == :fractional { return false }
+  not spelling.is_empty() and scanner.eat(spelling)
+}
+
+// The size of the fraction that the text begins with, however it's spaced or joined to its inches.
+fn loose_fraction_size(text: Str) -> Size? {
+  leading = text.skip(0, digits)
+  if leading is not 1 | 2 { return none }
+
+  // Any of the leading digits may be the inches, as in 13/8.
+  for size in 0..=leading {
+    var scanner = scan.new(text)
+    _ = scanner.eat(text.first_bytes(size))
+    _ = scanner.eat_chars_while(is_joint)
+    if eat_loose_fraction(edit scanner) { return scanner.offset() }
+  }
+
+  none
+}
+
+fn eat_loose_fraction(edit scanner: Scanner) -> Bool {
+  for symbol in eighths {
+    if scanner.eat(symbol) { return true }
+  }
+
+  numerator = scanner.eat_while(digits).to_int() else return false
+  _ = scanner.eat_chars_while(is_gap)
+  if not scanner.eat("/") { return false }
+  _ = scanner.eat_chars_while(is_gap)
+  denominator = scanner.eat_while(digits).to_int() else return false
+  is_on_ruler(numerator, denominator) and scanner.rest.bytes is not ['.' | ',', '0'..='9', ..]
+}
+
+// A space within a line.
+pub fn is_gap(char: Char) -> Bool { char.is_space() and char != '\n' }
+
+fn is_joint(char: Char) -> Bool {
+  is_gap(char) or char is '.' | ',' | '-' | '–' | '"' | '\'' | '”' | '\u{2033}'
 }

@@ -88,7 +88,8 @@ pub fn split(text: Str) -> List<Phrase> {
 
     // A lone number stays with what follows, since "25 32-622" may be a mistyped 25/32-622.
     may_end = not is_lone_number and phrase.tokens.last() is not some(:times | :dash | :slash)
-    ends_here = word.token is :separator or (may_end and leads_to_marking(words[at..]))
+    ends_here = (word.token is :separator and not may_be_decimal_comma(phrase, words[at..]))
+      or (may_end and leads_to_marking(words[at..]))
     if ends_here {
       if not phrase.tokens.is_empty() { phrases.push(replace(edit phrase, Phrase {})) }
       is_lone_number = true
@@ -103,6 +104,16 @@ pub fn split(text: Str) -> List<Phrase> {
 
   if not phrase.tokens.is_empty() { phrases.push(phrase) }
   phrases
+}
+
+// Whether the words begin with a comma between one digit and a number that stands alone, as in
+// 20 x 2, 20. That may be 20 x 2,20, so it mustn't leave 20 x 2 standing.
+fn may_be_decimal_comma(before: Phrase, words: [Word]) -> Bool {
+  [comma, places, ..] = words else return false
+  before.tokens.last() is some(:number(1..=9))
+    and comma.text == ","
+    and places.token is :number(_)
+    and words.get(2)?.token is not some(:times | :dash | :slash | :letter(_))
 }
 
 // Whether these begin with a space or a slash, and then a new marking. After a slash, a number and
@@ -178,7 +189,7 @@ fn eat_filler(edit scanner: Scanner) -> Bool {
   claim (old scanner).rest.slice(0, old scanner.remaining() - scanner.remaining()) is some(piece)
     and is_filler(piece)
 
-  if scanner.peek() is some(char) and char != '\n' and char.is_space() {
+  if scanner.peek() is some(char) and inches.is_gap(char) {
     _ = scanner.next()
     return true
   }
@@ -220,6 +231,7 @@ fn eat_token(edit scanner: Scanner) -> Token {
   claim scanner.remaining() < old scanner.remaining() or (old scanner).is_at_end()
   claim result.may_be_spelled(eaten(scanner, old scanner))
 
+  if inches.eat_misspelled_fraction(edit scanner) { return :other }
   if inches.eat_measure(edit scanner) is some(measure) {
     spec after_number = scanner
     _ = eat_inch_mark(edit scanner)

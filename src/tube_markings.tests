@@ -37,6 +37,7 @@ test "inch ranges" {
   one = InchMeasure { notation: :whole, value: 1 }
   expect parse_all("26 x 1.75-2.125") == inch([26], [decimal(1.75), decimal(2.125)])
   expect parse_all("27.5/29 x 2,1 / 2,4") == inch([27.5, 29], [decimal(2.1), decimal(2.4)])
+  expect parse_all("26 x 1,1/2,125") == inch([26], [decimal(1.1), decimal(2.125)])
   expect parse_all("27 x 1-1/8-1-1/4") == inch([27], [fraction(1.125), fraction(1.25)])
   expect parse_all("27 x 1-1 1/4") == inch([27], [one, fraction(1.25)])
   expect parse_all("26 x 1-3/8") == inch([26], [fraction(1.375)])
