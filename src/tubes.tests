@@ -40,6 +40,12 @@ test "a misspelled fraction isn't taken for a decimal range" {
   expect fit(40, 622, "28 x 1,5/8 x 1 3/8") == :unreadable
 }
 
+test "a rim's diameter isn't taken for a width" {
+  expect fit(47, 622, each("700x23C-622", "700x23C/622")) == :unreadable
+  expect fit(40, 635, "23/622-635") == :unreadable
+  expect fit(28, 622, "700x28-47C (622-635)") == :unreadable
+}
+
 test "a tube that could be for another rim is doubtful until another marking settles it" {
   expect fit(37, each(590, 597), "26 x 1 3/8") == :doubtful
   expect fit(40, each(622, 635), "700x38-40") == :doubtful
