@@ -81,6 +81,17 @@ fn parse(tokens: [Token]) -> List<TubeMarking>? {
     }
   }
 
+  // No range of widths reaches 152 mm, which is the rim of a 10 inch wheel.
+  claim if result is some(own) {
+    every marking in own {
+      match marking {
+        :metric(range) => range.widths.high < 152
+        :french(range) => range.widths.high < 152
+        else => true
+      }
+    }
+  }
+
   // A letter is never lost, since a range with none covers more rims.
   claim if result is some([:french(range)]) {
     every token in tokens {
