@@ -10,6 +10,9 @@ pub fn Millimeters.read(digits: [u8]) -> Millimeters? {
 // The smallest wheels, on scooters and carts, have rims of just over this many millimeters.
 pub const smallest_rim = 90
 
+// The widest tires, on fat bikes, are well under this many millimeters.
+pub const widest_tire = 150
+
 // A tire's width, and the diameter of the rim where the tire's bead sits.
 pub data TireSize { width: Millimeters, rim: Millimeters } where width < rim
 

@@ -3,7 +3,7 @@
 import ./inches { InchMeasure, Inches }
 import ./markings { Inch }
 import ./phrases { Letter, Token }
-import ./sizes { Millimeters, smallest_rim }
+import ./sizes { Millimeters, smallest_rim, widest_tire }
 
 pub type TubeMarking =
   | metric(MetricRange)
@@ -151,7 +151,7 @@ fn outline_of(widths: [InchMeasure]) -> List<InchMeasure> {
 }
 
 fn parse_metric(before: [Token], after: [Token]) -> MetricRange? {
-  (widths, rims) = (try parse_span(before), try parse_span(after))
+  (widths, rims) = (try parse_widths(before), try parse_span(after))
   if rims.low <= widths.high or rims.low < smallest_rim { return none }
 
   // No tube stretches to a rim that's half as large again. Without this, 100-120/559 would be for
@@ -169,7 +169,7 @@ fn parse_french(before: [Token], after: [Token]) -> FrenchRange? {
   }
 
   [first] = without_letters(before) else return none
-  (diameter, widths) = (try first.as_millimeters(), try parse_span(without_letters(after)))
+  (diameter, widths) = (try first.as_millimeters(), try parse_widths(without_letters(after)))
   if diameter <= widths.high or diameter < smallest_rim { return none }
 
   var letters =
@@ -181,6 +181,12 @@ fn parse_french(before: [Token], after: [Token]) -> FrenchRange? {
 
 fn without_letters(tokens: [Token]) -> List<Token> {
   tokens.filter(token => token is not :letter(_))
+}
+
+// Without the limit, 700x23C-622 would be for every width from 23 to 622.
+fn parse_widths(tokens: [Token]) -> Span? {
+  widths = try parse_span(tokens)
+  if widths.high <= widest_tire { widths } else { none }
 }
 
 fn parse_span(tokens: [Token]) -> Span? {

@@ -33,6 +33,11 @@ test "a metric range's rims are real ones, above its widths and less than half a
   expect parse_all(each("47-400/600", "47-89", "120-120", "47/120-120")) is none
 }
 
+test "a range has room for the widest tire" {
+  expect parse_all(each("100/150-559", "559x100-150")) is not none
+  expect parse_all(each("100/151-559", "559x100-151")) is none
+}
+
 test "inch ranges" {
   one = InchMeasure { notation: :whole, value: 1 }
   expect parse_all("26 x 1.75-2.125") == inch([26], [decimal(1.75), decimal(2.125)])
