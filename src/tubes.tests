@@ -46,6 +46,11 @@ test "a rim's diameter isn't taken for a width" {
   expect fit(28, 622, "700x28-47C (622-635)") == :unreadable
 }
 
+test "a range after a slash doesn't lose its first number to the marking before it" {
+  expect fit(28, 622, "700x28C / 28/47-622/635") == :unreadable
+  expect fit(28, 622, "700x25C / 28/29 x 2.1") == :unreadable
+}
+
 test "a tube that could be for another rim is doubtful until another marking settles it" {
   expect fit(37, each(590, 597), "26 x 1 3/8") == :doubtful
   expect fit(40, each(622, 635), "700x38-40") == :doubtful
