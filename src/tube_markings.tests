@@ -60,6 +60,40 @@ test "a box may have several markings" {
   expect parse_all("700x28-32C / 27 x 1 1/8-1 1/4 28/32-622/630")?.size == 3
 }
 
+// Markings that begin and end in each way that a tube's can.
+fn markings_with(low: Int, high: Int) -> List<Text> {
+  [
+    "700x{low}",
+    "700x{low}C",
+    "700x{low}-{high}",
+    "700x{low}/{high}C",
+    "700C x {low}/{high}",
+    "{low}-622",
+    "{low}/{high}-622",
+    "{low}mm/{high}mm-622/635",
+    "{low}-{high} x 622",
+    "{low} x 1.75/2.125",
+    "{low}/{high} x 1 3/8",
+    "{low}/{high}.5 x 2",
+    "{low}.5/{high} x 1.5-2",
+  ]
+}
+
+test "two markings on one line are never read as any others" {
+  (low, high) = each((18, 25), (25, 26), (26, 29), (28, 47))
+  for first in markings_with(25, 28) {
+    for second in markings_with(low, high) {
+      both = parse_all("{first}; {second}")
+      expect both is not none and parse_all("{first} {second}") == both
+
+      for slash in ["/", " / ", " /", "/ "] {
+        found = parse_all("{first}{slash}{second}")
+        expect found is none or found == both
+      }
+    }
+  }
+}
+
 test "a tube is refused if any marking is incomplete or makes no sense" {
   text = each(
     "",
