@@ -1,9 +1,9 @@
 // Splits what a volunteer typed into phrases, one for each marking, and those into tokens.
 
 import scan { Scanner }
-import ./inches { InchMeasure }
+import ./inches { FourPlaces, InchMeasure }
 import ./scanning { eaten, follows }
-import ./sizes { Millimeters }
+import ./sizes { Millimeters, widest_tire }
 
 // In a French size it's the letter that settles the rim, so 650A, 650B and 650C all differ.
 pub type Letter = a | b | c | d
@@ -89,7 +89,7 @@ pub fn split(text: Str) -> List<Phrase> {
     // A lone number stays with what follows, since "25 32-622" may be a mistyped 25/32-622.
     may_end = not is_lone_number and phrase.tokens.last() is not some(:times | :dash | :slash)
     ends_here = (word.token is :separator and not may_be_decimal_comma(phrase, words[at..]))
-      or (may_end and leads_to_marking(words[at..]))
+      or (may_end and leads_to_marking(words[at..]) and not may_cut_range(words[..at], words[at..]))
     if ends_here {
       if not phrase.tokens.is_empty() { phrases.push(replace(edit phrase, Phrase {})) }
       is_lone_number = true
@@ -128,6 +128,25 @@ fn leads_to_marking(words: [Word]) -> Bool {
       first.token.is_value() and second.token is :times | :dash | :slash | :letter(_)
     else => false
   }
+}
+
+// Whether the number before this slash may begin the next marking, as the second 28 does in
+// 700x28C/28/47-622. It can't if only this slash is set off by a space, as in 700x18/25 / 27 x 1.
+fn may_cut_range(before: [Word], words: [Word]) -> Bool {
+  [.., earlier, low] = before else return false
+  [slash, high, ..] = words else return false
+  earlier.token is :slash
+    and slash.token is :slash
+    and (earlier.follows_space or not slash.follows_space)
+    and may_begin_marking(low.token, high.token)
+}
+
+// Whether these could be a tube's widths in millimeters, or its diameters in inches.
+fn may_begin_marking(low: Token, high: Token) -> Bool {
+  first = low.as_millimeters() else return false
+  if first < 10 { return false }
+  if high is :inches(last) { return FourPlaces(first) < last.value }
+  high.as_millimeters() is some(last) and first < last <= widest_tire
 }
 
 type Word { token: Token, text: Text, follows_space: Bool }

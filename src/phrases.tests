@@ -43,6 +43,18 @@ test "a space or a slash divides full markings, whatever kind of number the seco
   expect phrase_texts("700x28C{divider}{second}") == ["700x28C", second]
 }
 
+test "a slash after a range divides it from a marking that its last number can't begin" {
+  (first, divider, second) = each(
+    ("28/47-622/635", "/", "700x28C"),
+    ("700x25/32", "/", "700x35C"),
+    ("700x25/32", "/", "32-622"),
+    ("700x25/32", "/", "27.5 x 1.25"),
+    ("26 x 1.5/2", "/", "47-559"),
+    ("700x18/25", " / ", "27 x 1"),
+  )
+  expect phrase_texts("{first}{divider}{second}") == [first, second]
+}
+
 test tokens_of {
   "xX*"                  => [:times, :times, :times]
   "700×28c"              => [:number(700), :times, :number(28), :letter(:c)]
