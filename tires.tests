@@ -178,6 +178,17 @@ test "no two markings from a tire, however worn, rule out its real size" {
   }
 }
 
+test "a width that's left by itself doesn't get the tire labeled for another rim" {
+  // These are what's left of 28-630 or 28x630, and of 27 x 1 1/8.
+  typed = each("28", "ETRTO 28", "28 x ?")
+  expect verdict_on("{typed}; ? x 1 1/8") == "28-630 28-622 28-451 28-406 on [406, 451, 622, 630]"
+}
+
+test "a fat tire's width isn't only taken for a diameter" {
+  table = SizeTable.read("size,markings\n120-559,26 x 4.8")
+  expect identify(table, each("120", "120mm")) is :identified(_)
+}
+
 test "a label that's typed as a marking identifies its size" (
   size: TireSize,
   others: List<TireSize>,
