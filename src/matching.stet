@@ -1,6 +1,7 @@
 // Which of the table's sizes a tire's markings can mean.
 
 import ./markings { French, Inch, Marking, Metric }
+import ./phrases { Token }
 import ./size_table { Entry, FrenchName, InchName, SizeTable }
 import ./sizes { TireSize }
 
@@ -114,4 +115,15 @@ pub proof fn wear_loses_no_size(worn: Marking, whole: Marking, entry: Entry) {
   require is_worn_from(worn, whole), can_mean(whole, entry)
 
   claim can_mean(worn, entry)
+}
+
+// The same from what's typed, when one whole number is all that's left of a marking. A single digit
+// is left out, since that's a width in inches, which is typed as ? x 2.
+pub proof fn one_number_loses_no_size(printed: [Token], left: Token, entry: Entry) {
+  require printed.has(left), left is :number(value) | :millimeters(value) and value >= 10
+
+  claim if markings.parse(printed) is some(whole) and can_mean(whole, entry) {
+    (markings.parse([left]) is some(worn) and can_mean(worn, entry))
+      and (markings.parse([left, :times, :worn]) is some(first) and can_mean(first, entry))
+  }
 }
