@@ -3,7 +3,6 @@
 ## Open questions
 - **Is "one candidate" one size, or one rim?** `700C` leaves several widths, all on a 622 mm rim. The library takes the stricter reading: it declares a rim only when one size remains, width included. Otherwise it lists the possible sizes and rims, even if that's a single rim.
 - **Should a metric marking that the table lacks be believed?** It isn't, since `28-662` is more likely a slip than a new rim. A real size that's missing needs a row in the table.
-- **Should `28` or `28 x ?` also be read as a width in millimeters?** Each is only read as a diameter in inches, which it nearly always is. But if it's what's left of `28-630` or `28x630`, the tire's real size is ruled out, and `28 x ?; ? x 1 1/8` is labeled 28-622 by the sample table. Volunteers should type such a width as `28-?` or `28mm`.
 
 ## Rules that must always hold
 1. A decimal width is never taken for a fractional one, or the reverse: 26 x 1.75 isn't 26 x 1 3/4.
@@ -19,7 +18,8 @@
 - A fraction that's spaced or joined in another way, such as `1,3/8` or `1.3 / 8`, is refused. So is `20 x 2, 20`, which may be a decimal.
 - A whole number with more than three digits is refused, even if it begins with zeros.
 - The two widths of `28 x 1 5/8 x 1 3/8` may come in either order, and `28 x 1 3/8` may be that marking with one worn away. A tube's range that has only one of the two is doubtful.
-- A diameter in millimeters with no letter, as in `700x28` or `590`, may be French or the rim's own. A lone number under 100 is a diameter in inches, and a lone `28mm` is a French or metric width.
+- A diameter in millimeters with no letter, as in `700x28`, may be French or the rim's own.
+- A lone `28` or `28 x ?` may be a diameter in inches, or any French or metric width or diameter. `28"` is only inches, and `28mm` and `?x28` are only millimeters. Beside a dash and a `?`, a number is the metric width if it comes first and otherwise the rim, so `622-?` matches nothing.
 - Nothing is converted between inches and millimeters. An inch or French tube only fits a size by a marking that the table lists for it, or by the rim's own diameter.
 - A tire's markings all have to agree, but a tube's are alternatives. If a tube has a metric marking, only its metric ones count, and `622/635` includes the rims between.
 - A tube is unreadable if a range of widths or rims runs backward, goes from a decimal to a fraction, or reaches a rim that's half as large again. So is one with a width over 150 mm, which is more likely a rim, as in `700x23C-622`.

@@ -40,9 +40,9 @@ Text is UTF-8 with a size, and has no zero byte after it. Free each result with 
 | French | `700x28C`, `700C x 28`, `700x28` | `700x25-32C`, `700x25/32C` |
 | Decimal | `26 x 1.75`, `26 x 1,75` | `26 x 1.75-2.125`, `27.5/29 x 2.1-2.4` |
 | Fractional | `26 x 1 3/8`, `26x1-3/8`, `26 x 1⅜`, `28 x 1 5/8 x 1 3/8` | `26 x 1 3/8`, `27 x 1-1 1/4` |
-| Partly worn | `26`, `650A`, `28mm`, `?-590`, `37-?`, `? x 1 3/8` | Not accepted |
+| Partly worn | `26`, `26"`, `650A`, `28mm`, `?-590`, `37-?`, `? x 1 3/8` | Not accepted |
 
-Put `;` between markings, though a space will do between full ones. Leave out brands, pressures and valves.
+Put `;` between markings, though a space will do between full ones. A lone `28` may be inches or millimeters, so type `28"` or `28mm` if you can tell. Leave out brands, pressures and valves.
 
 ## The size table
 
@@ -67,6 +67,7 @@ These are proved, for any table and any text.
 
 **Tires**
 - A marking matches a size exactly when each part that could be read agrees with that size, or with one of its names. An inch width only matches in its own notation, and a French letter only a name with that letter.
+- If all that's left of a marking is one whole number of two or three digits, as in `28`, `28mm` or `28 x ?`, it matches every size that the marking did.
 - The sizes that are offered are exactly those in the table on which every marking agrees. A rim is declared exactly when there's one of them, and it's never another rim than a marking such as `37-590` gives.
 - An undecided verdict has each of its sizes' rims once, from the smallest up. A conflict has every marking, in order, with just the sizes that it can mean.
 - Text is refused exactly when it has no marking, or one that's unreadable or matches no size. The refusal names the first unreadable one, or else the first that matches none.
@@ -86,7 +87,7 @@ These are proved, for any table and any text.
 These are only tested:
 
 - Where one marking ends and the next begins, and how it's spelled in a refusal or a conflict.
-- Which spellings are readable, what kind of marking each is, and which number is the width, the diameter or the end of a range. The proofs on tires and tubes start from that reading. So it's proved that losing a part of a marking loses no size, but only tested that what's left is read as the right part.
+- Which spellings are readable, what kind of marking each is, and which number is the width, the diameter or the end of a range. The proofs on tires and tubes start from that reading. So it's proved that losing a part of a marking loses no size, but apart from a lone number, it's only tested that what's left is read as the right part.
 - The value of a decimal or a fraction.
 - Finding a row's cells by their columns, reading its size, and when and how a table is refused.
 - That sizes are listed in the table's order.

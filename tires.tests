@@ -139,6 +139,8 @@ fn readable_on(entry: Entry) -> List<Text> {
     "{width}-?",
     "{rim}",
     "{width}mm",
+    "{width}",
+    "?x{rim}",
   ]
   for name in entry.french_names {
     letter = name.letter.map(printed => printed.name) else ""

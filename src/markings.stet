@@ -2,10 +2,10 @@
 
 import ./inches { InchMeasure, Inches }
 import ./phrases { Letter, Token }
-import ./sizes { Millimeters, smallest_rim }
+import ./sizes { Millimeters }
 
 // In each kind of marking, a part is none if it was worn away or left out.
-pub type Marking = metric(Metric) | french(French) | inch(Inch)
+pub type Marking = metric(Metric) | french(French) | inch(Inch) | lone(Lone)
 
 // Such as 28-622.
 pub data Metric { width: Millimeters? = none, rim: Millimeters? = none }
@@ -21,6 +21,10 @@ pub data French {
 // so 12 1/2 and 12.5 are the same.
 pub data Inch { diameter: Inches? = none, widths: List<InchMeasure> = [] }
 
+// A whole number with too little around it to say which measurement it is. 28 may be what's left of
+// 28 x 1.75, 700x28C or 28-630.
+pub data Lone { number: Millimeters, may_be_inches: Bool }
+
 // Whether the marking has what the token says. A sign between numbers, or a ?, says nothing.
 spec fn Marking.keeps(self, token: Token) -> Bool {
   if token is :times | :dash | :worn { return true }
@@ -33,6 +37,7 @@ spec fn Marking.keeps(self, token: Token) -> Bool {
       token.as_millimeters() is some(value) and (diameter == value or width == value)
     :inch(Inch { diameter, widths }) =>
       token.as_inches() is some(measure) and (diameter == measure.value or widths.has(measure))
+    :lone(Lone { number, .. }) => token.as_millimeters() == number
   }
 }
 
@@ -51,9 +56,24 @@ pub fn parse(tokens: [Token]) -> Marking? {
   }
 
   if tokens.all(token => token is :worn | :times | :dash) { return none }
+  if parse_lone(tokens) is some(lone) { return :lone(lone) }
   if parse_inch(tokens) is some(inch) { return :inch(inch) }
   if parse_metric(tokens) is some(metric) { return :metric(metric) }
   :french(try parse_french(tokens))
+}
+
+fn parse_lone(tokens: [Token]) -> Lone? {
+  match tokens {
+    [first] | [first, :times, :worn] => Lone {
+      number: try first.as_millimeters(),
+      may_be_inches: first is :number(_),
+    }
+    [:worn, :times, last] if inch_width(last) is none => Lone {
+      number: try last.as_millimeters(),
+      may_be_inches: false,
+    }
+    else => none
+  }
 }
 
 fn parse_inch(tokens: [Token]) -> Inch? {
@@ -73,7 +93,7 @@ fn inch_of(diameter: Token, widths: [Token]) -> Inch? {
         token is :worn or (token.as_inches() is some(width) and inch.widths.has(width))
       })
       and every width in inch.widths {
-        any token in widths { token.is_measure(width) }
+        width.value < 10 and any token in widths { token.is_measure(width) }
       }
   }
 
@@ -106,8 +126,6 @@ fn parse_metric(tokens: [Token]) -> Metric? {
 
 fn parse_french(tokens: [Token]) -> French? {
   match tokens {
-    [:millimeters(width)] if width < smallest_rim => French { width }
-    [diameter] => french_of(diameter, :worn, none)
     [diameter, :letter(letter)] => french_of(diameter, :worn, letter)
     [diameter, :times | :dash, width] => french_of(diameter, width, none)
     [diameter, :times | :dash, width, :letter(letter)] => french_of(diameter, width, letter)

@@ -9,6 +9,10 @@ fn fraction(value: Inches) -> InchMeasure { InchMeasure { notation: :fractional,
 
 fn inch(diameter: Inches?, widths: [InchMeasure]) -> Marking? { :inch(Inch { diameter, widths }) }
 
+fn lone(number: Millimeters, may_be_inches: Bool) -> Marking? {
+  :lone(Lone { number, may_be_inches })
+}
+
 test "inch markings keep the notation of each width" {
   expect read("26 x 1 3/8") == inch(26, [fraction(1.375)])
   expect read("26x1.375") == inch(26, [decimal(1.375)])
@@ -34,14 +38,14 @@ test "a diameter that comes first may be French or the rim's" {
 }
 
 test "part of a marking is enough" {
-  expect read("26") == inch(26, [])
-  expect read("26 x ?") == inch(26, [])
+  expect read(each("26", "26 x ?")) == lone(26, may_be_inches: true)
+  expect read(each(`26"`, `26" x ?`, "26 x ? x ?")) == inch(26, [])
+  expect read(each("27.5", "27.5 x ?")) == inch(27.5, [])
   expect read("? x 1 3/8") == inch(none, [fraction(1.375)])
   expect read("650B") == :french(French { diameter: 650, letter: :b })
-  expect read("700x?") == :french(French { diameter: 700 })
-  expect read("622mm") == :french(French { diameter: 622 })
-  expect read("?x28") == :french(French { width: 28 })
-  expect read("28mm") == :french(French { width: 28 })
+  expect read("700x?") == lone(700, may_be_inches: true)
+  expect read(each("622mm", "?x622")) == lone(622, may_be_inches: false)
+  expect read(each("28mm", "?x28")) == lone(28, may_be_inches: false)
   expect read("?-590") == :metric(Metric { rim: 590 })
   expect read("37-?") == :metric(Metric { width: 37 })
 }
@@ -60,18 +64,24 @@ test "each number of a metric or French marking is read into its own place" (
   suffix = letter.map(printed => printed.name) else ""
   expect read("{diameter}x{width}{suffix}") == :french(French { diameter, width, letter })
   expect read("{diameter}{suffix}-{width}") == :french(French { diameter, width, letter })
-  expect read("{diameter}{suffix}") == :french(French { diameter, letter })
-  expect read("?x{width}{suffix}") == :french(French { width, letter })
+  if letter is none {
+    expect read("{diameter}") == lone(diameter, may_be_inches: true)
+    expect read("?x{width}") == lone(width, may_be_inches: false)
+  } else {
+    expect read("{diameter}{suffix}") == :french(French { diameter, letter })
+    expect read("?x{width}{suffix}") == :french(French { width, letter })
+  }
+}
+
+test "a number by itself is never settled by how large it is" (number: Millimeters) {
+  expect read(each("{number}", "{number} x ?")) == lone(number, may_be_inches: true)
+  expect read("{number}mm") == lone(number, may_be_inches: false)
 }
 
 test "a number with little around it goes by how large it is" {
-  expect read(each("99", "99 x ?")) == inch(99, [])
-  expect read(each("100", "100 x ?")) == :french(French { diameter: 100 })
-  expect read("89mm") == :french(French { width: 89 })
-  expect read("90mm") == :french(French { diameter: 90 })
   expect read("120-120") == :french(French { diameter: 120, width: 120 })
   expect read("? x 9") == inch(none, [whole(9)])
-  expect read("? x 10") == :french(French { width: 10 })
+  expect read("? x 10") == lone(10, may_be_inches: false)
 }
 
 test "what isn't a marking is refused" {

@@ -1,6 +1,7 @@
 // Which of the table's sizes a tire's markings can mean.
 
-import ./markings { French, Inch, Marking, Metric }
+import ./inches { FourPlaces }
+import ./markings { French, Inch, Lone, Marking, Metric }
 import ./phrases { Token }
 import ./size_table { Entry, FrenchName, InchName, SizeTable }
 import ./sizes { TireSize }
@@ -40,6 +41,10 @@ spec fn describes(marking: Marking, entry: Entry) -> Bool {
       (diameter is none or diameter == name.diameter)
         and every width in widths { name.widths.has(width) }
     }
+    :lone(Lone { number, may_be_inches }) => number == entry.size.width
+      or number == entry.size.rim
+      or (any name in entry.french_names { number == name.width or number == name.diameter })
+      or (may_be_inches and any name in entry.inch_names { name.diameter.units == number * 10_000 })
   }
 }
 
@@ -64,11 +69,18 @@ pub fn can_mean(marking: Marking, entry: Entry) -> Bool {
 
   match marking {
     :metric(metric) => matches_size(metric, entry.size)
-    :french(french) => entry.french_names.any(name => matches_french(french, name))
-      or (french.letter is none
-        and matches_size(Metric { width: french.width, rim: french.diameter }, entry.size))
+    :french(french) => french_can_mean(french, entry)
     :inch(inch) => entry.inch_names.any(name => matches_inch(inch, name))
+    :lone(Lone { number, may_be_inches }) => french_can_mean(French { width: number }, entry)
+      or french_can_mean(French { diameter: number }, entry)
+      or (may_be_inches and entry.inch_names.any(name => name.diameter == FourPlaces(number)))
   }
+}
+
+fn french_can_mean(french: French, entry: Entry) -> Bool {
+  entry.french_names.any(name => matches_french(french, name))
+    or (french.letter is none
+      and matches_size(Metric { width: french.width, rim: french.diameter }, entry.size))
 }
 
 fn matches_size(metric: Metric, size: TireSize) -> Bool {
@@ -100,7 +112,7 @@ spec fn is_worn_from(worn: Marking, whole: Marking) -> Bool {
         or left.diameter == printed.diameter)
       and (left.width is none or left.width == printed.width)
       and (left.letter is none or left.letter == printed.letter)
-    // A lone 590 or 37mm is read as French, though it may be all that's left of 37-590.
+    // With no letter, a French marking may give the rim's own diameter, as 590x37 does.
     (:french(left), :metric(printed)) => (left.diameter is none or left.diameter == printed.rim)
       and (left.width is none or left.width == printed.width)
       and left.letter is none

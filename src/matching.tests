@@ -30,6 +30,10 @@ test sizes_for {
   "700x35C; 35-?"      => "35-622"
   "650A"               => "32-590 37-590"
   "27"                 => "25-630 28-630 32-630"
+  "23"                 => "23-622 23-571"
+  "27mm"               => ""
+  "28; 630"            => "28-630"
+  `28"; 630`           => ""
   "23mm"               => "23-622 23-571"
   "12.5 x 2 1/4"       => "62-203"
   "26 x 1 3/8"         => "37-597 37-590"
