@@ -67,7 +67,7 @@ These are proved, for any table and any text.
 
 **Tires**
 - A marking matches a size exactly when each part that could be read agrees with that size, or with one of its names. An inch width only matches in its own notation, and a French letter only a name with that letter.
-- If all that's left of a marking is one whole number of two or three digits, as in `28`, `28mm` or `28 x ?`, it matches every size that the marking did.
+- A bare number of two or three digits, such as the 28 of `28-630`, matches every size that its marking did, whether it's typed alone or as `28 x ?`.
 - The sizes that are offered are exactly those in the table on which every marking agrees. A rim is declared exactly when there's one of them, and it's never another rim than a marking such as `37-590` gives.
 - An undecided verdict has each of its sizes' rims once, from the smallest up. A conflict has every marking, in order, with just the sizes that it can mean.
 - Text is refused exactly when it has no marking, or one that's unreadable or matches no size. The refusal names the first unreadable one, or else the first that matches none.
@@ -76,6 +76,7 @@ These are proved, for any table and any text.
 - A tube with metric markings is suitable exactly when one of them includes the tire's width and rim, and is never doubtful.
 - Any other tube is suitable exactly when one marking includes the tire and could mean no other rim in the table. Failing that, it's doubtful exactly when a marking includes the tire, if only by one of its two inch widths.
 - A tube is unreadable exactly when it has no marking, or one that can't be read. Each list is in the stock's order, with no repeats.
+- No width in a French or metric range is as large as a 152 mm rim.
 - An inch range never has both a decimal and a fraction, and only includes widths in a notation that it uses. A French range keeps its letter, and then only includes names with that letter.
 
 **The table**
@@ -87,7 +88,7 @@ These are proved, for any table and any text.
 These are only tested:
 
 - Where one marking ends and the next begins, and how it's spelled in a refusal or a conflict.
-- Which spellings are readable, what kind of marking each is, and which number is the width, the diameter or the end of a range. The proofs on tires and tubes start from that reading. So it's proved that losing a part of a marking loses no size, but apart from a lone number, it's only tested that what's left is read as the right part.
+- Which spellings are readable, what kind of marking each is, and which number is the width, the diameter or the end of a range. The proofs on tires and tubes start from that reading. So it's proved that losing a part of a marking loses no size, but apart from a bare number, it's only tested that what's left is read as the right part.
 - The value of a decimal or a fraction.
 - Finding a row's cells by their columns, reading its size, and when and how a table is refused.
 - That sizes are listed in the table's order.

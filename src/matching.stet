@@ -118,6 +118,11 @@ spec fn is_worn_from(worn: Marking, whole: Marking) -> Bool {
       and left.letter is none
     (:inch(left), :inch(printed)) => (left.diameter is none or left.diameter == printed.diameter)
       and every width in left.widths { printed.widths.has(width) }
+    (:lone(left), :metric(printed)) => printed.width == left.number or printed.rim == left.number
+    (:lone(left), :french(printed)) =>
+      printed.width == left.number or printed.diameter == left.number
+    (:lone(left), :inch(printed)) =>
+      left.may_be_inches and printed.diameter?.units == left.number * 10_000
     else => false
   }
 }
