@@ -52,6 +52,8 @@ It's a CSV file with a metric size on each row, and the inch and French markings
     37-590,26 x 1 3/8; 650x35A
     37-597,26 x 1 3/8
 
+Quote a cell that has a comma in it, such as `"26 x 1,75"`, or the rest of it can slip into another column and be ignored.
+
 **List a marking under every size that it can mean,** even one that you never stock. Without the second row, every 26 x 1 3/8 would be labeled 37-590. [examples/sizes.csv](examples/sizes.csv) is a sample, which hasn't been checked against a maker's chart.
 
 ## What's proved, and what's tested
