@@ -26,6 +26,6 @@
 - Nothing is converted between inches and millimeters. An inch or French tube only fits a size by a marking that the table lists for it, or by the rim's own diameter.
 - A tire's markings all have to agree, but a tube's are alternatives. If a tube has a metric marking, only its metric ones count, and `622/635` includes the rims between.
 - A tube is unreadable if a range of widths or rims runs backward, goes from a decimal to a fraction, or reaches a rim that's half as large again. So is one with a width over 150 mm, which is more likely a rim, as in `700x23C-622`.
-- A slash divides two markings if a number and then `x` or `-` follow it, as in `28-622/700x28C`. So a tube's `700x25/28-32C` is unreadable, though `700x25/28/32C` is a range. So is `700x28C / 28/47-622`, where either slash could be the divider.
+- A slash divides two markings if a number and then `x` or `-` follow it, as in `28-622/700x28C`. So a tube's `700x25/28-32C` is unreadable, though `700x25/28/32C` is a range. `700x28C / 28/47-622` is unreadable too, since either slash could be the divider.
 - The only words that are skipped are ETRTO and ISO. Any other is refused, since one such as `S-6` can change the rim.
 - One bad row refuses the whole table, and so does having no rows. Rows for the same size are joined, and other columns are ignored.
