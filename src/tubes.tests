@@ -46,6 +46,28 @@ test "a rim's diameter isn't taken for a width" {
   expect fit(28, 622, "700x28-47C (622-635)") == :unreadable
 }
 
+test "a valve's length isn't taken for a width" {
+  tube = each(
+    "700x18-25C/60mm",
+    "700x18-25C - 60mm",
+    "700x25C/48mm",
+    "700x18/25C-48",
+    "700C x 18-25/60",
+    "700x25/28/32",
+  )
+  expect fit(each(25, 47), 622, tube) == :unreadable
+}
+
+test "a French range that ends with its letter, or has two bare widths, has no valve" {
+  tube = each("700x25-32C", "700x25C/32C", "700x25/28/32C", "700C x 25-32", "700x25C-32C/28 x 1.10")
+  expect fit(28, 622, tube) == :suitable
+  expect fit(35, 622, tube) == :unsuitable
+}
+
+test "a valve's length that can't be told from a range is read as one" {
+  expect fit(47, 622, "700C x 25/48mm") == :suitable
+}
+
 test "a range after a slash doesn't lose its first number to the marking before it" {
   expect fit(28, 622, "700x28C / 28/47-622/635") == :unreadable
   expect fit(28, 622, "700x25C / 28/29 x 2.1") == :unreadable
