@@ -56,6 +56,13 @@ spec fn are_among(widths: [InchMeasure], tokens: [Token]) -> Bool {
   }
 }
 
+// Whether a letter comes straight after this number, as it does after the 25 of 700x25C.
+spec fn has_letter(number: Millimeters, tokens: [Token]) -> Bool {
+  any at in 1..tokens.size {
+    tokens[at - 1].as_millimeters() == number and tokens[at] is :letter(_)
+  }
+}
+
 // A phrase is one marking, except that 27.5/29 x 2.1-2.4 is one for each diameter.
 fn parse(tokens: [Token]) -> List<TubeMarking>? {
   claim if result is some(own) { not own.is_empty() }
@@ -96,6 +103,13 @@ fn parse(tokens: [Token]) -> List<TubeMarking>? {
   claim if result is some([:french(range)]) {
     every token in tokens {
       if token is :letter(letter) { range.letter == letter }
+    }
+  }
+
+  // A number with no letter never extends a range past a width that has its letter.
+  claim if result is some([:french(range)]) and not has_letter(range.widths.high, tokens) {
+    every width: Millimeters {
+      if range.widths.has(width) { not has_letter(width, tokens) }
     }
   }
 

@@ -21,6 +21,30 @@ test "French ranges" {
     == only(:french(FrenchRange { diameter: 700, widths: span(25, 32), letter: :c }))
 }
 
+test "French widths end with the letter if there are over two, or if an earlier one has it" {
+  start = each("700x", "700C x ", "700-")
+  (joint, unit) = (each("-", "/", " - "), each("", "mm"))
+  series: List<List<Int>> = [[25], [25, 48], [18, 25, 60], [18, 23, 25, 80]]
+  for widths in series {
+    // Each bit says whether one of the widths has the letter after it.
+    for letters in 0..1 << widths.size {
+      is_lettered = List.filled_by(widths.size, at => ((letters >> at) & 1) == 1)
+      typed =
+        List.filled_by(widths.size, at => "{widths[at]}{if is_lettered[at] { "C" } else { unit }}")
+      found = parse_all(start + typed.join(joint))
+
+      last = widths.size - 1
+      if not is_lettered[last] and (widths.size > 2 or is_lettered[..last].has(true)) {
+        expect found is none
+      } else {
+        expect found is some([:french(range)])
+          and range.widths.low == widths[0]
+          and range.widths.high == widths[last]
+      }
+    }
+  }
+}
+
 test "metric ranges" {
   expect parse_all(each("28/47-622/635", "28-47 x 622-635"))
     == only(:metric(MetricRange { widths: span(28, 47), rims: span(622, 635) }))
