@@ -5,7 +5,6 @@
 - **Should a metric marking that the table lacks be believed?** It isn't, since `28-662` is more likely a slip than a new rim. A real size that's missing needs a row in the table.
 - **Is a tube's `26 x 1.1/2` or `26 x 3/4` a fraction, or a range?** Each is read as a fraction, as it is on a tire. If the range from 1.1 to 2 was meant, the tube is offered for the wrong rim. The alternative is to call such tubes unreadable.
 - **Which tires does a tube with several sizes cover?** `47-559/622` covers the rims between, such as 571, but `26-29 x 2.1` doesn't cover 27.5. And `26 x 1.75 x 2.125` is one size with two widths, not a range, so it's offered for nothing unless the table has that name.
-- **Should a valve's length be recognized?** `700x18-25C/60mm` is read as widths from 18 to 60, so it's called suitable for a 47 mm tire. Volunteers are told to leave valves out. The alternative is to refuse a range that stretches more than a real tube does, which needs a limit from the workshop.
 
 ## Rules that must always hold
 1. A decimal width is never taken for a fractional one, or the reverse: 26 x 1.75 isn't 26 x 1 3/4.
@@ -14,6 +13,7 @@
 4. Every label reads back as the same whole-millimeter size.
 5. A tube is never called suitable if its marking could be meant for another rim instead.
 6. Nothing that a volunteer types can crash the stock program.
+7. A number with no letter never extends a tube's range past a width that has its letter.
 
 ## Other rules
 - A whole inch width is a notation of its own, so `26 x 2` matches neither `26 x 2.0` in the table nor a tube's `1.75-2.125`. A diameter goes by its value alone, so 12 1/2 is 12.5.

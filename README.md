@@ -44,6 +44,8 @@ Text is UTF-8 with a size, and has no zero byte after it. Free each result with 
 
 Put `;` between markings, though a space will do between full ones. A lone `28` may be inches or millimeters, so type `28"` or `28mm` if you can tell. Leave out brands, pressures and valves.
 
+A tube's French marking has to end with its letter if it has more than two widths, or if an earlier width has the letter after it. So `700x18-25C/60mm`, with its valve's length, is unreadable, and so is `700x25/28/32`. **A valve can't be told from a range in `700C x 25/48mm`,** which is read as every width from 25 to 48, since there's no limit on how far a tube stretches.
+
 ## The size table
 
 It's a CSV file with a metric size on each row, and the inch and French markings that it's sold under:
@@ -79,6 +81,7 @@ These are proved, for any table and any text.
 - Any other tube is suitable exactly when one marking includes the tire and could mean no other rim in the table. Failing that, it's doubtful exactly when a marking includes the tire, if only by one of its two inch widths.
 - A tube is unreadable exactly when it has no marking, or one that can't be read. Each list is in the stock's order, with no repeats.
 - No width in a French or metric range is as large as a 152 mm rim.
+- If any width in a French range has the letter straight after it, so does the widest.
 - An inch range never has both a decimal and a fraction, and only includes widths in a notation that it uses. A French range keeps its letter, and then only includes names with that letter.
 
 **The table**
@@ -91,6 +94,7 @@ These are only tested:
 
 - Where one marking ends and the next begins, and how it's spelled in a refusal or a conflict.
 - Which spellings are readable, what kind of marking each is, and which number is the width, the diameter or the end of a range. The proofs on tires and tubes start from that reading. So it's proved that losing a part of a marking loses no size, but apart from a bare number, it's only tested that what's left is read as the right part.
+- That a tube's French marking with more than two widths has to end with its letter.
 - The value of a decimal or a fraction.
 - Finding a row's cells by their columns, reading its size, and when and how a table is refused.
 - That sizes are listed in the table's order.

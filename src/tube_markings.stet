@@ -131,7 +131,7 @@ fn parse(tokens: [Token]) -> List<TubeMarking>? {
 
 fn parse_inch(before: [Token], after: [Token]) -> List<InchRange>? {
   claim if result is some(ranges) {
-    every range in ranges { are_among(range.widths, after) }
+    not ranges.is_empty() and every range in ranges { are_among(range.widths, after) }
   }
 
   diameters = try parse_series(before, token => token.as_inches()?.value)
@@ -174,7 +174,7 @@ fn parse_metric(before: [Token], after: [Token]) -> MetricRange? {
   MetricRange { widths, rims }
 }
 
-// The letter may follow any of the numbers, or several, as in 700x25C-32C.
+// The letter may follow the diameter or the widths, or several of them, as in 700x25C-32C.
 fn parse_french(before: [Token], after: [Token]) -> FrenchRange? {
   claim if result is some(range) {
     every token in before + after {
@@ -182,6 +182,14 @@ fn parse_french(before: [Token], after: [Token]) -> FrenchRange? {
     }
   }
 
+  claim if result is some(range) {
+    not before.any(token => token.as_millimeters() is some(value) and range.widths.has(value))
+      and (has_letter(range.widths.high, after)
+        or every width: Millimeters { not has_letter(width, after) })
+  }
+
+  if may_end_in_valve(after) { return none }
+  proof last_number_has_letter(after)
   [first] = without_letters(before) else return none
   (diameter, widths) = (try first.as_millimeters(), try parse_widths(without_letters(after)))
   if diameter <= widths.high or diameter < smallest_rim { return none }
@@ -193,8 +201,29 @@ fn parse_french(before: [Token], after: [Token]) -> FrenchRange? {
   FrenchRange { diameter, widths, letter: letters.first() }
 }
 
+// Whether the last of these widths may be a valve's length, as in 700x25C/48mm or 700C x 18-25/60.
+// The two bare numbers of 700C x 25/48mm can't be told from a range.
+fn may_end_in_valve(widths: [Token]) -> Bool {
+  if widths.last() is some(:letter(_)) { return false }
+  first = widths.find_where(token => token.as_millimeters() is not none) else return false
+  widths.count(token => token.as_millimeters() is not none) > 2
+    or widths[first..].any(token => token is :letter(_))
+}
+
 fn without_letters(tokens: [Token]) -> List<Token> {
   tokens.filter(token => token is not :letter(_))
+}
+
+proof fn last_number_has_letter(tokens: [Token]) {
+  decreases tokens.size
+
+  claim if tokens.last() is some(:letter(_))
+      and tokens.filter(token => token is not :letter(_)).last() is some(last)
+      and last.as_millimeters() is some(number) {
+    has_letter(number, tokens)
+  }
+
+  if tokens.size >= 2 { last_number_has_letter(tokens[..tokens.size - 1]) }
 }
 
 // Without the limit, 700x23C-622 would be for every width from 23 to 622.
@@ -204,6 +233,10 @@ fn parse_widths(tokens: [Token]) -> Span? {
 }
 
 fn parse_span(tokens: [Token]) -> Span? {
+  claim if result is some(span) {
+    tokens.last() is some(last) and last.as_millimeters() == span.high
+  }
+
   values = try parse_series(tokens, token => token.as_millimeters())
   if not values.is_sorted() { return none }
   Span { low: try values.first(), high: try values.last() }
@@ -217,6 +250,11 @@ fn parse_series<T: Owned>(tokens: [Token], value_of: pure fn(Token) -> T?) -> Li
     }
   }
 
+  claim if result is some(series) {
+    tokens.last() is some(last) and identical(value_of(last), series.last())
+  }
+
+  proof last_part_ends_series(tokens)
   var values = List<T>()
   for part in tokens.split_where(token => token is :dash | :slash) {
     [token] = part else return none
@@ -224,4 +262,16 @@ fn parse_series<T: Owned>(tokens: [Token], value_of: pure fn(Token) -> T?) -> Li
   }
 
   values
+}
+
+proof fn last_part_ends_series(tokens: [Token]) {
+  decreases tokens.size
+
+  claim if tokens.split_where(token => token is :dash | :slash).last() is some([last]) {
+    tokens.last() == last
+  }
+
+  if tokens.find_where(token => token is :dash | :slash) is some(at) {
+    last_part_ends_series(tokens[at + 1..])
+  }
 }
