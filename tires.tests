@@ -60,6 +60,15 @@ test "a decimal with too many places isn't taken for a whole width and a rim" {
   expect identify(example_table(), "26 x 1,00571") fails :unreadable("00571")
 }
 
+test "two decimal widths are one name on a tire and in the table, and not a range" {
+  name = "26 x 1.75 x 2.125"
+  expect identify(example_table(), name) fails :not_in_table("26 x 1.75 x 2.125")
+
+  table = SizeTable.read("size,markings\n47-559,{name}")
+  expect identify(table, name) is :identified(_)
+  expect identify(table, "26 x 1.95") fails :not_in_table("26 x 1.95")
+}
+
 test "a table's name isn't cut in two at a no-break space" {
   expect SizeTable.read(
     "size,markings\n37-622,28 x 1\u{a0}5/8 x 1 3/8\n37-642,28 x 1 3/8"

@@ -35,6 +35,26 @@ test "decimal and fractional ranges don't cover each other's tires" {
   expect fit(47, 559, "26 x 1 3/4") == :unsuitable
 }
 
+test "two decimal widths with an x between them, the smaller first, are a range" {
+  tube = "26 x 1.75 x 2.125"
+  for width in [47, 50, 54, 57] { expect fit(width, 559, tube) == :suitable }
+  for (width, rim) in [(40, 559), (47, 571), (50, 584)] {
+    expect fit(width, rim, tube) == :unsuitable
+  }
+
+  for (width, rim) in [(54, 584), (54, 622), (57, 622)] {
+    expect fit(width, rim, "27.5/29 x 2.1 x 2.4") == :suitable
+  }
+}
+
+test "any other two widths with an x between them are one size" {
+  expect fit(47, 559, "26 x 1.75 x 2") == :suitable
+  expect fit(50, 559, "26 x 1.75 x 2") == :unsuitable
+  expect fit(each(47, 50), 559, "26 x 2.125 x 1.75") == :unsuitable
+  expect fit(28, 622, "28 x 1 1/8 x 1 5/8") == :suitable
+  expect fit(32, 622, "28 x 1 1/8 x 1 5/8") == :unsuitable
+}
+
 test "a misspelled fraction isn't taken for a decimal range" {
   expect fit(47, 507, each("24 x 1,3/8", "24 x 1.3 / 8")) == :unreadable
   expect fit(40, 622, "28 x 1,5/8 x 1 3/8") == :unreadable
