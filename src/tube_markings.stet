@@ -77,6 +77,11 @@ fn parse(tokens: [Token]) -> List<TubeMarking>? {
     }
   }
 
+  // Two decimals with the smaller first are never taken for one size, which would hide the tube.
+  claim if result is some([:three_part(inch)]) and inch.widths is [first, second] {
+    first.notation is not :decimal or second.notation is not :decimal or first.value >= second.value
+  }
+
   // An inch width is one that was typed, in the notation that it was typed in.
   claim if result is some(own) {
     every marking in own {

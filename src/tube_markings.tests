@@ -74,6 +74,46 @@ test "inch ranges" {
     == only(:three_part(Inch { diameter: 28, widths: [fraction(1.625), fraction(1.375)] }))
 }
 
+test "an x between two decimals, the smaller first, means what a dash does" {
+  rising = ["0.9", "1,75", "1.95\"", "2.0", "2.125", "9.99"]
+  times = each("x", " x ", " × ")
+  for at, low in rising {
+    for high in rising[at + 1..] {
+      for shape in [
+        "26 x W",
+        "27.5/29 x W",
+        "700x28C/26 x W 47-559",
+        "26 x 0.5 x W",
+        "26 x W/9.999",
+      ] {
+        expect parse_all(shape.replace("W", "{low}{times}{high}")) is some(found)
+          and parse_all(shape.replace("W", "{low}-{high}")) == found
+      }
+
+      // These are unreadable with a dash.
+      for shape in ["W", "26 x 0.5/W", "26 x 1/2 x W", "26 x W x 1.5", "26 x W/48mm"] {
+        expect parse_all(shape.replace("W", "{low}{times}{high}")) is none
+        expect parse_all(shape.replace("W", "{low}-{high}")) is none
+      }
+    }
+  }
+}
+
+test "an x between any other two widths makes one size" {
+  widths: List<(Text, InchMeasure)> = [
+    ("1 1/2", fraction(1.5)),
+    ("1.75", decimal(1.75)),
+    ("1 3/4", fraction(1.75)),
+    ("2", InchMeasure { notation: :whole, value: 2 }),
+    ("2.125", decimal(2.125)),
+  ]
+  ((first_text, first), (second_text, second)) = (each(widths), each(widths))
+  if (first_text, second_text) != ("1.75", "2.125") {
+    expect parse_all("26 x {first_text} x {second_text}")
+      == only(:three_part(Inch { diameter: 26, widths: [first, second] }))
+  }
+}
+
 test "a long series of widths is kept as its ends and its notations" {
   two = InchMeasure { notation: :whole, value: 2 }
   expect parse_all("26/29 x 1.5/{"1.75/".repeat(1000)}2/2.1/2.125")

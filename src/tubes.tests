@@ -47,6 +47,24 @@ test "two decimal widths with an x between them, the smaller first, are a range"
   }
 }
 
+test "however its ends are joined, a decimal range suits the decimals in it and no fraction" {
+  decimals = ["1.25", "1.375", "1.5", "1.75", "2.25"]
+  fractions = ["1 1/4", "1 3/8", "1 1/2", "1 3/4", "2 1/4"]
+  rows = List.filled_by(5, at => "{30 + at}-559,26 x {decimals[at]}")
+    + List.filled_by(5, at => "{30 + at}-571,26 x {fractions[at]}")
+  table = SizeTable.read("size,markings\n" + rows.join("\n"))
+
+  joint = each("-", " – ", "/", "x", " X ", "*")
+  for low in 0..5 {
+    for high in low + 1..5 {
+      tube = "26 x {decimals[low]}{joint}{decimals[high]}"
+      for at, tire in table.entries {
+        expect fit_of(table, tire, tube) == if low <= at <= high { :suitable } else { :unsuitable }
+      }
+    }
+  }
+}
+
 test "any other two widths with an x between them are one size" {
   expect fit(47, 559, "26 x 1.75 x 2") == :suitable
   expect fit(50, 559, "26 x 1.75 x 2") == :unsuitable
