@@ -4,7 +4,7 @@
 - **Is "one candidate" one size, or one rim?** `700C` leaves several widths, all on a 622 mm rim. The library takes the stricter reading: it declares a rim only when one size remains, width included. Otherwise it lists the possible sizes and rims, even if that's a single rim.
 - **Should a metric marking that the table lacks be believed?** It isn't, since `28-662` is more likely a slip than a new rim. A real size that's missing needs a row in the table.
 - **Is a tube's `26 x 1.1/2` or `26 x 3/4` a fraction, or a range?** Each is read as a fraction, as it is on a tire. If the range from 1.1 to 2 was meant, the tube is offered for the wrong rim. The alternative is to call such tubes unreadable.
-- **Which tires does a tube with several sizes cover?** `47-559/622` covers the rims between, such as 571, but `26-29 x 2.1` doesn't cover 27.5. And `26 x 1.75 x 2.125` is one size with two widths, not a range, so it's offered for nothing unless the table has that name.
+- **Which tires does a tube with several sizes cover?** `47-559/622` covers the rims between, such as 571, but `26-29 x 2.1` doesn't cover 27.5.
 
 ## Rules that must always hold
 1. A decimal width is never taken for a fractional one, or the reverse: 26 x 1.75 isn't 26 x 1 3/4.
@@ -14,6 +14,7 @@
 5. A tube is never called suitable if its marking could be meant for another rim instead.
 6. Nothing that a volunteer types can crash the stock program.
 7. A number with no letter never extends a tube's range past a width that has its letter.
+8. A tube's decimal range never covers a fractional width, however its ends are joined.
 
 ## Other rules
 - A whole inch width is a notation of its own, so `26 x 2` matches neither `26 x 2.0` in the table nor a tube's `1.75-2.125`. A diameter goes by its value alone, so 12 1/2 is 12.5.
@@ -21,6 +22,7 @@
 - A fraction that's spaced or joined in another way, such as `1,3/8` or `1.3 / 8`, is refused. So is `20 x 2, 20`, which may be a decimal.
 - A whole number with more than three digits is refused, even if it begins with zeros.
 - The two widths of `28 x 1 5/8 x 1 3/8` may come in either order, and `28 x 1 3/8` may be that marking with one worn away. A tube's range that has only one of the two is doubtful.
+- An `x` between two rising decimals under 10 is a dash wherever it stands on a tube. So `26 x 1.5 x 1.75 x 2.125` is one range, and `1.75 x 2.125`, which has no diameter, is unreadable.
 - A diameter in millimeters with no letter, as in `700x28`, may be French or the rim's own.
 - A lone `28` or `28 x ?` may be a diameter in inches, or any French or metric width or diameter. `28"` is only inches, and `28mm` and `?x28` are only millimeters. Beside a dash and a `?`, a number is the metric width if it comes first and otherwise the rim, so `622-?` matches nothing.
 - Nothing is converted between inches and millimeters. An inch or French tube only fits a size by a marking that the table lists for it, or by the rim's own diameter.

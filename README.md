@@ -38,13 +38,15 @@ Text is UTF-8 with a size, and has no zero byte after it. Free each result with 
 |-|-|-|
 | Metric | `28-622`, `622x28`, `ETRTO 28-622` | `37-590`, `28/47-622/635` |
 | French | `700x28C`, `700C x 28`, `700x28` | `700x25-32C`, `700x25/32C` |
-| Decimal | `26 x 1.75`, `26 x 1,75` | `26 x 1.75-2.125`, `27.5/29 x 2.1-2.4` |
+| Decimal | `26 x 1.75`, `26 x 1,75` | `26 x 1.75-2.125`, `26 x 1.75 x 2.125`, `27.5/29 x 2.1-2.4` |
 | Fractional | `26 x 1 3/8`, `26x1-3/8`, `26 x 1⅜`, `28 x 1 5/8 x 1 3/8` | `26 x 1 3/8`, `27 x 1-1 1/4` |
 | Partly worn | `26`, `26"`, `650A`, `28mm`, `?-590`, `37-?`, `? x 1 3/8` | Not accepted |
 
 Put `;` between markings, though a space will do between full ones. A lone `28` may be inches or millimeters, so type `28"` or `28mm` if you can tell. Leave out brands, pressures and valves.
 
 A tube's French marking has to end with its letter if it has more than two widths, or if an earlier width has the letter after it. So `700x18-25C/60mm`, with its valve's length, is unreadable, and so is `700x25/28/32`. **A valve can't be told from a range in `700C x 25/48mm`,** which is read as every width from 25 to 48, since there's no limit on how far a tube stretches.
+
+On a tube, two decimal widths with an `x` between them, the smaller first, are a range, just as with a dash. Any other pair, such as `26 x 1.75 x 2` or `26 x 2.125 x 1.75`, names one size, as every pair does on a tire or in the table.
 
 ## The size table
 
@@ -82,6 +84,7 @@ These are proved, for any table and any text.
 - A tube is unreadable exactly when it has no marking, or one that can't be read. Each list is in the stock's order, with no repeats.
 - No width in a French or metric range is as large as a 152 mm rim.
 - If any width in a French range has the letter straight after it, so does the widest.
+- Two decimal widths with the smaller first are never taken for one size.
 - An inch range never has both a decimal and a fraction, and only includes widths in a notation that it uses. A French range keeps its letter, and then only includes names with that letter.
 
 **The table**
@@ -94,7 +97,7 @@ These are only tested:
 
 - Where one marking ends and the next begins, and how it's spelled in a refusal or a conflict.
 - Which spellings are readable, what kind of marking each is, and which number is the width, the diameter or the end of a range. The proofs on tires and tubes start from that reading. So it's proved that losing a part of a marking loses no size, but apart from a bare number, it's only tested that what's left is read as the right part.
-- That a tube's French marking with more than two widths has to end with its letter.
+- That a tube's French marking with more than two widths has to end with its letter, and that an `x` between two rising decimals gives the same range as a dash.
 - The value of a decimal or a fraction.
 - Finding a row's cells by their columns, reading its size, and when and how a table is refused.
 - That sizes are listed in the table's order.

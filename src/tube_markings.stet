@@ -120,18 +120,32 @@ fn parse(tokens: [Token]) -> List<TubeMarking>? {
 
   // A worn part would make the tube seem to fit more tires than it does.
   if tokens.has(:worn) { return none }
-  if markings.parse(tokens) is some(:inch(inch)) and inch.widths.size == 2 {
+  dashed = with_range_dashes(tokens)
+  if markings.parse(dashed) is some(:inch(inch)) and inch.widths.size == 2 {
     return [:three_part(inch)]
   }
 
-  joint = try (tokens.find(:times) else tokens.find(:dash))
-  (before, after) = (tokens[..joint], tokens[joint + 1..])
-  if tokens[joint] is :times and parse_inch(before, after) is some(ranges) {
+  joint = try (dashed.find(:times) else dashed.find(:dash))
+  (before, after) = (dashed[..joint], dashed[joint + 1..])
+  if dashed[joint] is :times and parse_inch(before, after) is some(ranges) {
     return ranges.map(range => TubeMarking.inch(range))
   }
 
   if parse_metric(before, after) is some(range) { return [:metric(range)] }
   [:french(try parse_french(before, after))]
+}
+
+// Puts a dash for each x that joins the ends of a range, as the second does in 26 x 1.75 x 2.125.
+fn with_range_dashes(tokens: [Token]) -> List<Token> {
+  List.filled_by(tokens.size, at => if is_range_times(tokens, at) { :dash } else { tokens[at] })
+}
+
+// Only decimals count, since 28 x 1 1/8 x 1 5/8 and 26 x 1.75 x 2 each name one size.
+fn is_range_times(tokens: [Token], at: Size) -> Bool {
+  some([first, :times, second]) = tokens.slice(at - 1, at + 2) else return false
+  (some(low), some(high)) =
+    (markings.inch_width(first), markings.inch_width(second)) else return false
+  low.notation is :decimal and high.notation is :decimal and low.value < high.value
 }
 
 fn parse_inch(before: [Token], after: [Token]) -> List<InchRange>? {
