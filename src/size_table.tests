@@ -78,6 +78,17 @@ test "a name has to be a full inch or French marking" {
     == "2: \"{name}\" isn't a full inch or French marking"
 }
 
+test "a decimal that has lost its point isn't taken for a French name" {
+  expect refusal("size,markings\n50-584,26 x 2.0\n50-559,26 x 20")
+    == `3: "26 x 20" isn't a full inch or French marking`
+}
+
+test "a French name's diameter is at least 90 mm" {
+  expect refusal("size,markings\n28-622,89x28C")
+    == `2: "89x28C" isn't a full inch or French marking`
+  expect refusal("size,markings\n28-622,90x28C") == "accepted"
+}
+
 test refusal {
   ""                                   => "1: the table has no sizes"
   "size,markings\n"                    => "1: the table has no sizes"
