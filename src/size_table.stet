@@ -19,7 +19,10 @@ pub data Entry {
   inch_names: List<InchName> = [],
 }
 
+// No wheel is under 90 mm, so a name such as 26 x 20 is one in inches that has lost its point.
 pub data FrenchName { diameter: Millimeters, width: Millimeters, letter: Letter? }
+  where diameter >= 90
+
 pub data InchName { diameter: Inches, widths: List<InchMeasure> }
 
 // Why a table was refused. Lines count from 1.
