@@ -15,6 +15,7 @@
 6. Nothing that a volunteer types can crash the stock program.
 7. A number with no letter never extends a tube's range past a width that has its letter.
 8. A tube's decimal range never covers a fractional width, however its ends are joined.
+9. No French name in a table that loads has a diameter under 90 mm.
 
 ## Other rules
 - A whole inch width is a notation of its own, so `26 x 2` matches neither `26 x 2.0` in the table nor a tube's `1.75-2.125`. A diameter goes by its value alone, so 12 1/2 is 12.5.

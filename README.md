@@ -56,7 +56,7 @@ It's a CSV file with a metric size on each row, and the inch and French markings
     37-590,26 x 1 3/8; 650x35A
     37-597,26 x 1 3/8
 
-Quote a cell that has a comma in it, such as `"26 x 1,75"`, or the rest of it can slip into another column and be ignored.
+Quote a cell that has a comma in it, such as `"26 x 1,75"`, or the rest of it can slip into another column and be ignored. A French name whose diameter is under 90 mm refuses the table, which catches a lost point such as `26 x 20` for `26 x 2.0`.
 
 **List a marking under every size that it can mean,** even one that you never stock. Without the second row, every 26 x 1 3/8 would be labeled 37-590. [examples/sizes.csv](examples/sizes.csv) is a sample, which hasn't been checked against a maker's chart.
 
@@ -89,6 +89,7 @@ These are proved, for any table and any text.
 
 **The table**
 - As many rows are read as the file has after its header. Every marking on a row becomes a name of its size, and joining rows neither loses nor adds a size or a name.
+- No French name in a table that loads has a diameter under 90 mm.
 
 **Crashes**
 - No table or typed text makes the library panic, short of running out of memory.
@@ -103,4 +104,4 @@ These are only tested:
 - That sizes are listed in the table's order.
 - The C side, by `test/hosts.sh`, which also types the label of every possible size back in as a marking.
 
-The limits on a size that C builds are checked on every call. Nothing checks that your table is right.
+The limits on a size that C builds are checked on every call. Nothing checks that a name in your table is under the right size.

@@ -204,7 +204,9 @@ test "a label that's typed as a marking identifies its size" (
   size: TireSize,
   others: List<TireSize>,
 ) {
-  rows = (others + [size]).map(row => "{row.width}-{row.rim},{size.rim}x{size.width}")
+  // Every row has a French name with the label's numbers, if a table may have that name.
+  name = if size.rim >= 90 { "{size.rim}x{size.width}" } else { "" }
+  rows = (others + [size]).map(row => "{row.width}-{row.rim},{name}")
   table = SizeTable.read("size,markings\n" + rows.join("\n"))
   label = write_label(size)
   expect identify(table, label) == :identified(Identified { size, label })

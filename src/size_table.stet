@@ -4,7 +4,7 @@ import csv
 import ./inches { InchMeasure, Inches }
 import ./markings { French, Inch, Marking }
 import ./phrases { Letter, Phrase, Token }
-import ./sizes { Millimeters, TireSize }
+import ./sizes { Millimeters, TireSize, smallest_rim }
 
 // The sizes that the workshop knows, each with the names that it's sold under.
 pub type SizeTable { pub readonly entries: List<Entry> }
@@ -160,8 +160,9 @@ fn read_row(size_cell: Str, names_cell: Str, line: Size) -> Entry {
     invariant entry.french_names.size + entry.inch_names.size == at
 
     match parse_unworn(phrase.tokens) {
-      some(:french(French { diameter: some(diameter), width: some(width), letter })) =>
-        entry.french_names.push(FrenchName { diameter, width, letter })
+      some(:french(French { diameter: some(diameter), width: some(width), letter }))
+        if diameter >= smallest_rim =>
+          entry.french_names.push(FrenchName { diameter, width, letter })
       some(:inch(Inch { diameter: some(diameter), widths })) if not widths.is_empty() =>
         entry.inch_names.push(InchName { diameter, widths })
       else => fail BadTable {
