@@ -80,6 +80,13 @@ test "a decimal with a space after its comma isn't taken for a whole width and a
   expect identify(table, "20 x 2, 20") fails :unreadable("20 x 2, 20")
 }
 
+test "a comma may be a decimal point, but a semicolon isn't" {
+  table = SizeTable.read("size,markings\n76-406,20 x 3\n81-406,20 x 3.20")
+  expect identify(table, "20 x 3, 20") fails :unreadable("20 x 3, 20")
+  expect identify(table, "20 x 3,20") is :identified(Identified { label: "ETRTO 81-406", .. })
+  expect identify(table, "20 x 3; 20") is :identified(Identified { label: "ETRTO 76-406", .. })
+}
+
 // The markings that `identify` and the table would go by, or none if they'd refuse the text.
 fn tire_markings(text: Str) -> List<Marking>? {
   parse_all(phrases.split(text)) catch _ { none }
@@ -108,12 +115,13 @@ test "however a fraction is spaced or joined, it's never read as anything else" 
 }
 
 test "however a decimal is spaced, it's never read as anything else" {
+  whole = each(1..=9)
   mark = each(".", ". ", " .", ",", ", ", " ,", " , ", ",\u{a0}")
   for places in ["0", "5", "10", "25", "75", "125"] {
     for shape in ["28 x W", "28 x W; 37-622", "28 x W (700C)", "28 x 1.0-W", "? x W"] {
       expect_same_or_refused(
-        shape.replace("W", "2{mark}{places}"),
-        shape.replace("W", "2.{places}"),
+        shape.replace("W", "{whole}{mark}{places}"),
+        shape.replace("W", "{whole}.{places}"),
       )
     }
   }
