@@ -87,6 +87,11 @@ test "a comma may be a decimal point, but a semicolon isn't" {
   expect identify(table, "20 x 3; 20") is :identified(Identified { label: "ETRTO 76-406", .. })
 }
 
+test "an inch mark after a decimal's places doesn't make them a diameter" {
+  table = SizeTable.read("size,markings\n76-406,20 x 3\n81-406,20 x 3.20")
+  expect identify(table, `20" x 3, 20"`) fails :unreadable(`20" x 3, 20"`)
+}
+
 // The markings that `identify` and the table would go by, or none if they'd refuse the text.
 fn tire_markings(text: Str) -> List<Marking>? {
   parse_all(phrases.split(text)) catch _ { none }
