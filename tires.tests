@@ -123,7 +123,7 @@ test "however a decimal is spaced, it's never read as anything else" {
   whole = each(1..=9)
   mark = each(".", ". ", " .", ",", ", ", " ,", " , ", ",\u{a0}")
   for places in ["0", "5", "10", "25", "75", "125"] {
-    for shape in ["28 x W", "28 x W; 37-622", "28 x W (700C)", "28 x 1.0-W", "? x W"] {
+    for shape in ["28 x W", `28" x W"`, "28 x W; 37-622", "28 x W (700C)", "28 x 1.0-W", "? x W"] {
       expect_same_or_refused(
         shape.replace("W", "{whole}{mark}{places}"),
         shape.replace("W", "{whole}.{places}"),
