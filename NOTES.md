@@ -20,7 +20,7 @@
 ## Other rules
 - A whole inch width is a notation of its own, so `26 x 2` matches neither `26 x 2.0` in the table nor a tube's `1.75-2.125`. A diameter goes by its value alone, so 12 1/2 is 12.5.
 - Fractions are halves, quarters, eighths or sixteenths, in lowest terms. `13/8` is refused, and `1.1/2` is one and a half.
-- A fraction that's spaced or joined in another way, such as `1,3/8` or `1.3 / 8`, is refused. So is `20 x 2, 20`, which may be a decimal.
+- A fraction that's spaced or joined in another way, such as `1,3/8` or `1.3 / 8`, is refused. So are `20 x 2, 20` and `20 x 2, 20"`, which may be decimals.
 - A whole number with more than three digits is refused, even if it begins with zeros.
 - The two widths of `28 x 1 5/8 x 1 3/8` may come in either order, and `28 x 1 3/8` may be that marking with one worn away. A tube's range that has only one of the two is doubtful.
 - An `x` between two rising decimals under 10 is a dash wherever it stands on a tube. So `26 x 1.5 x 1.75 x 2.125` is one range, and `1.75 x 2.125`, which has no diameter, is unreadable.

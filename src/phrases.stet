@@ -112,7 +112,7 @@ fn may_be_decimal_comma(before: Phrase, words: [Word]) -> Bool {
   [comma, places, ..] = words else return false
   before.tokens.last() is some(:number(1..=9))
     and comma.text == ","
-    and places.token is :number(_)
+    and places.token is :number(_) | :inches(InchMeasure { notation: :whole, .. })
     and words.get(2)?.token is not some(:times | :dash | :slash | :letter(_))
 }
 

@@ -12,6 +12,7 @@ test phrase_texts {
   "28-622 / 700x28C"              => ["28-622", "700x28C"]
   "47-559,26 x 1,75"              => ["47-559", "26 x 1,75"]
   "26 x 2, 50-559 26 x 1, 650C"   => ["26 x 2", "50-559", "26 x 1", "650C"]
+  `26 x 2, 27.5"`                 => ["26 x 2", `27.5"`]
   "26 x 1; 571"                   => ["26 x 1", "571"]
   "47-305/16 x 1.75"              => ["47-305", "16 x 1.75"]
   "700x25/32C 25/32-622/630"      => ["700x25/32C", "25/32-622/630"]
