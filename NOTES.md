@@ -1,10 +1,8 @@
 # Notes
 
 ## Open questions
-- **Is "one candidate" one size, or one rim?** `700C` leaves several widths, all on a 622 mm rim. The library takes the stricter reading: it declares a rim only when one size remains, width included. Otherwise it lists the possible sizes and rims, even if that's a single rim.
-- **Should a metric marking that the table lacks be believed?** It isn't, since `28-662` is more likely a slip than a new rim. A real size that's missing needs a row in the table.
-- **Is a tube's `26 x 1.1/2` or `26 x 3/4` a fraction, or a range?** Each is read as a fraction, as it is on a tire. If the range from 1.1 to 2 was meant, the tube is offered for the wrong rim. The alternative is to call such tubes unreadable.
-- **Which tires does a tube with several sizes cover?** `47-559/622` covers the rims between, such as 571, but `26-29 x 2.1` doesn't cover 27.5.
+- **Should a point that's lost from a diameter refuse the table?** `275 x 2`, for `27.5 x 2`, loads as a French name, since 275 is over 90. That size then lacks its inch name, so a tire could be labeled as another size that has it. Refusing it needs a list of the real French diameters.
+- **Is a comma a decimal point if an `x` follows the next number?** `28 x 1, 50 x 1,75` is read as two markings, just as `28 x 1, 26 x 1,75` is, so that tube is offered for a 28 x 1. The alternative is to ask for a semicolon after every whole width.
 
 ## Rules that must always hold
 1. A decimal width is never taken for a fractional one, or the reverse: 26 x 1.75 isn't 26 x 1 3/4.
@@ -18,8 +16,10 @@
 9. No French name in a table that loads has a diameter under 90 mm.
 
 ## Other rules
+- One candidate is one size, width included. `700C` leaves several widths, so it declares no rim, though they're all on 622 mm.
+- A tire's metric marking that the table lacks is refused, since `28-662` is more likely a slip than a new rim. A real size that's missing needs a row.
 - A whole inch width is a notation of its own, so `26 x 2` matches neither `26 x 2.0` in the table nor a tube's `1.75-2.125`. A diameter goes by its value alone, so 12 1/2 is 12.5.
-- Fractions are halves, quarters, eighths or sixteenths, in lowest terms. `13/8` is refused, and `1.1/2` is one and a half.
+- Fractions are halves, quarters, eighths or sixteenths, in lowest terms. `13/8` is refused, and `1.1/2` is one and a half. On a tube too, `1.1/2` and `3/4` are fractions and not ranges.
 - A fraction that's spaced or joined in another way, such as `1,3/8` or `1.3 / 8`, is refused. So are `20 x 2, 20` and `20 x 2, 20"`, which may be decimals.
 - A whole number with more than three digits is refused, even if it begins with zeros.
 - The two widths of `28 x 1 5/8 x 1 3/8` may come in either order, and `28 x 1 3/8` may be that marking with one worn away. A tube's range that has only one of the two is doubtful.
@@ -27,7 +27,8 @@
 - A diameter in millimeters with no letter, as in `700x28`, may be French or the rim's own.
 - A lone `28` or `28 x ?` may be a diameter in inches, or any French or metric width or diameter. `28"` is only inches, and `28mm` and `?x28` are only millimeters. Beside a dash and a `?`, a number is the metric width if it comes first and otherwise the rim, so `622-?` matches nothing.
 - Nothing is converted between inches and millimeters. An inch or French tube only fits a size by a marking that the table lists for it, or by the rim's own diameter.
-- A tire's markings all have to agree, but a tube's are alternatives. If a tube has a metric marking, only its metric ones count, and `622/635` includes the rims between.
+- A tire's markings all have to agree, but a tube's are alternatives. If a tube has a metric marking, only its metric ones count.
+- A metric tube covers the rims between its ends, and an inch tube only the diameters that are printed.
 - A tube is unreadable if a range of widths or rims runs backward, goes from a decimal to a fraction, or reaches a rim that's half as large again. So is one with a width over 150 mm, which is more likely a rim, as in `700x23C-622`.
 - A slash divides two markings if a number and then `x` or `-` follow it, as in `28-622/700x28C`. So a tube's `700x25/28-32C` is unreadable, though `700x25/28/32C` is a range. `700x28C / 28/47-622` is unreadable too, since either slash could be the divider.
 - The only words that are skipped are ETRTO and ISO. Any other is refused, since one such as `S-6` can change the rim.

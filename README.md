@@ -46,7 +46,9 @@ Put `;` between markings, though a space will do between full ones. A lone `28` 
 
 A tube's French marking has to end with its letter if it has more than two widths, or if an earlier width has the letter after it. So `700x18-25C/60mm`, with its valve's length, is unreadable, and so is `700x25/28/32`. **A valve can't be told from a range in `700C x 25/48mm`,** which is read as every width from 25 to 48, since there's no limit on how far a tube stretches.
 
-On a tube, two decimal widths with an `x` between them, the smaller first, are a range, just as with a dash. Any other pair, such as `26 x 1.75 x 2` or `26 x 2.125 x 1.75`, names one size, as every pair does on a tire or in the table.
+On a tube, two decimal widths with an `x` between them, the smaller first, are a range, just as with a dash. Any other pair, such as `26 x 1.75 x 2` or `26 x 2.125 x 1.75`, names one size, as every pair does on a tire or in the table. A tube's `1.1/2` or `3/4` is a fraction, so type such a range with a dash, as `1.1-2` or `3-4`.
+
+A metric tube covers the rims between its ends, so `47-559/622` includes 571. An inch tube only covers the diameters that are printed, so `26-29 x 2.1` leaves out 27.5.
 
 ## The size table
 

@@ -74,6 +74,13 @@ test "inch ranges" {
     == only(:three_part(Inch { diameter: 28, widths: [fraction(1.625), fraction(1.375)] }))
 }
 
+test "what could be a fraction or a range is a fraction, unless it has a dash" {
+  expect parse_all("26 x 1.1/2") == inch([26], [fraction(1.5)])
+  expect parse_all("26 x 3/4") == inch([26], [fraction(0.75)])
+  expect parse_all(each("26 x 1.1-2", "26 x 3-4"))
+    is some([:inch(InchRange { widths: [_, _], .. })])
+}
+
 test "an x between two decimals, the smaller first, means what a dash does" {
   rising = ["0.9", "1,75", "1.95\"", "2.0", "2.125", "9.99"]
   times = each("x", " x ", " × ")

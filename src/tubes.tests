@@ -12,6 +12,12 @@ test "a metric range includes its ends, and needs no row in the table" {
   expect fit(32, each(621, 636), "28/47-622/635") == :unsuitable
 }
 
+test "a metric tube covers the rims between its ends, but an inch tube only its own diameters" {
+  expect fit(47, 571, "47-559/622") == :suitable
+  expect fit(54, each(559, 622), "26-29 x 2.1") == :suitable
+  expect fit(54, 584, "26-29 x 2.1") == :unsuitable
+}
+
 test "a French range covers the sizes with a name in it" {
   expect fit(each(25, 28, 32), 622, each("700x25-32C", "700x25-32", "622x25-32")) == :suitable
   expect fit(each(23, 35), 622, each("700x25-32C", "622x25-32")) == :unsuitable
