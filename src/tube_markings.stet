@@ -273,7 +273,6 @@ fn parse_series<T: Owned>(tokens: [Token], value_of: pure fn(Token) -> T?) -> Li
     tokens.last() is some(last) and identical(value_of(last), series.last())
   }
 
-  proof last_part_ends_series(tokens)
   var values = List<T>()
   for part in tokens.split_where(token => token is :dash | :slash) {
     [token] = part else return none
@@ -281,16 +280,4 @@ fn parse_series<T: Owned>(tokens: [Token], value_of: pure fn(Token) -> T?) -> Li
   }
 
   values
-}
-
-proof fn last_part_ends_series(tokens: [Token]) {
-  decreases tokens.size
-
-  claim if tokens.split_where(token => token is :dash | :slash).last() is some([last]) {
-    tokens.last() == last
-  }
-
-  if tokens.find_where(token => token is :dash | :slash) is some(at) {
-    last_part_ends_series(tokens[at + 1..])
-  }
 }
