@@ -46,7 +46,7 @@ Put `;` between markings, though a space will do between full ones. A lone `28` 
 
 A tube's French marking has to end with its letter if it has more than two widths, or if an earlier width has the letter after it. So `700x18-25C/60mm`, with its valve's length, is unreadable, and so is `700x25/28/32`. **A valve can't be told from a range in `700C x 25/48mm`,** which is read as every width from 25 to 48, since there's no limit on how far a tube stretches.
 
-On a tube, two decimal widths with an `x` between them, the smaller first, are a range, just as with a dash. Any other pair, such as `26 x 1.75 x 2` or `26 x 2.125 x 1.75`, names one size, as every pair does on a tire or in the table. A tube's `1.1/2` or `3/4` is a fraction, so type such a range with a dash, as `1.1-2` or `3-4`.
+On a tube, two decimal widths with an `x` between them, the smaller first, are a range, just as with a dash. An `x` between any other two, as in `26 x 1.75 x 2` or `26 x 2.125 x 1.75`, names one size, as it always does on a tire or in the table. A tube's `1.1/2` or `3/4` is a fraction, so type such a range with a dash, as `1.1-2` or `3-4`.
 
 A metric tube covers the rims between its ends, so `47-559/622` includes 571. An inch tube only covers the diameters that are printed, so `26-29 x 2.1` leaves out 27.5.
 
@@ -86,7 +86,7 @@ These are proved, for any table and any text.
 - A tube is unreadable exactly when it has no marking, or one that can't be read. Each list is in the stock's order, with no repeats.
 - No width in a French or metric range is as large as a 152 mm rim.
 - If any width in a French range has the letter straight after it, so does the widest.
-- Two decimal widths with the smaller first are never taken for one size.
+- Two decimal widths with the smaller first are never read as one name with two widths, as `28 x 1 5/8 x 1 3/8` is.
 - An inch range never has both a decimal and a fraction, and only includes widths in a notation that it uses. A French range keeps its letter, and then only includes names with that letter.
 
 **The table**

@@ -201,6 +201,7 @@ fn parse_french(before: [Token], after: [Token]) -> FrenchRange? {
     }
   }
 
+  // The diameter isn't among the widths, and if any width has the letter, the widest does.
   claim if result is some(range) {
     not before.any(token => token.as_millimeters() is some(value) and range.widths.has(value))
       and (has_letter(range.widths.high, after)
@@ -233,6 +234,7 @@ fn without_letters(tokens: [Token]) -> List<Token> {
   tokens.filter(token => token is not :letter(_))
 }
 
+// If tokens end with a letter, the last number among them has it.
 proof fn last_number_has_letter(tokens: [Token]) {
   decreases tokens.size
 
