@@ -1,8 +1,8 @@
 # Notes
 
 ## Open questions
-- **Should a point that's lost from a diameter refuse the table?** `275 x 2`, for `27.5 x 2`, loads as a French name, since 275 is over 90. That size then lacks its inch name, so a tire could be labeled as another size that has it. Refusing it needs a list of the real French diameters.
-- **Is a comma a decimal point if an `x` follows the next number?** `28 x 1, 50 x 1,75` is read as two markings, just as `28 x 1, 26 x 1,75` is, so that tube is offered for a 28 x 1. The alternative is to ask for a semicolon after every whole width.
+- **Should other names for a tubular be refused?** Only `tubular` is, so `Tubulars`, `sew-up` and `boyau` are skipped as words, and such a tire gets an ordinary label.
+- **Should a code such as `ISO26` refuse the table?** It has a code's shape, so it loads. But `identify` reads it as the number 26, so a sidewall does too (rule 10), and it can't be typed as a code.
 
 ## Rules that must always hold
 1. A decimal width is never taken for a fractional one, or the reverse: 26 x 1.75 isn't 26 x 1 3/4.
@@ -14,6 +14,9 @@
 7. A number with no letter never extends a tube's range past a width that has its letter.
 8. A tube's decimal range never covers a fractional width, however its ends are joined.
 9. No French name in a table that loads has a diameter under 90 mm.
+10. Text that `identify` accepts gets the same verdict as a sidewall.
+11. Words and pressures never decide a size: adding skipped ones at either end of a line, set off by `;`, changes no verdict.
+12. No size is offered against a code or marking that was typed, and none of them is skipped or cut short.
 
 ## Other rules
 - One candidate is one size, width included. `700C` leaves several widths, so it declares no rim, though they're all on 622 mm.
@@ -31,5 +34,17 @@
 - A metric tube covers the rims between its ends, and an inch tube only the diameters that are printed.
 - A tube is unreadable if a range of widths or rims runs backward, goes from a decimal to a fraction, or reaches a rim that's half as large again. So is one with a width over 150 mm, which is more likely a rim, as in `700x23C-622`.
 - A slash divides two markings if a number and then `x` or `-` follow it, as in `28-622/700x28C`. So a tube's `700x25/28-32C` is unreadable, though `700x25/28/32C` is a range. `700x28C / 28/47-622` is unreadable too, since either slash could be the divider.
-- The only words that are skipped are ETRTO and ISO. Any other is refused, since one such as `S-6` can change the rim.
+- A comma divides markings if an `x` follows the next number, so `28 x 1, 50 x 1,75` is two markings.
+- Outside a sidewall, the only words that are skipped are ETRTO and ISO. Any other is refused, since one such as `S-6` can change the rim.
+- Any French name of 90 mm or more loads, even `275 x 2`.
 - One bad row refuses the whole table, and so does having no rows. Rows for the same size are joined, and other columns are ignored.
+
+## Other rules for sidewalls and rim codes
+- A code's letters are A to Z. The `codes` cell may be empty, or have spaces around a code or a spare `;`.
+- A rim's codes to look for are in the order of that rim's rows. Each is spelled as it first is anywhere in the table.
+- A word's letters may be of any alphabet. A sign such as `⅜` counts as a digit, and bytes that aren't UTF-8 are refused.
+- Punctuation doesn't make a word of `tubular`, a unit or `mm`, so `Tubular.` and `bar/psi` are unreadable.
+- What could be part of a marking where it stands isn't a word or a code. So `700 Cx 28`, `28 mm-622` and `ISO622` are markings, but the `CX` of `Schwalbe CX Comp` is a word. ETRTO and ISO aren't listed as skipped.
+- "Just a number" is a whole number, decimal or fraction with no unit, so `Kenda 27.5` is unreadable and `Kenda 26"` isn't.
+- A comma between digits doesn't set off a pressure if it may be a decimal point. So `26 x 1,75 psi` and `700x28,85 psi` are unreadable, but `37-622,85 psi` and `26 x 2, 65 psi` aren't.
+- A dash only divides markings if a width follows the `x`, so `28 - 622 X-King` is one marking and a word.
