@@ -1,13 +1,15 @@
 // The workshop's table of sizes, and how it's read from a file.
 
 import csv
+import unicode
+import ./codes { Code, CodeIndex, Listing }
 import ./inches { InchMeasure, Inches }
 import ./markings { French, Inch, Marking }
 import ./phrases { Letter, Phrase, Token }
 import ./sizes { Millimeters, TireSize, smallest_rim }
 
-// The sizes that the workshop knows, each with the names that it's sold under.
-pub type SizeTable { pub readonly entries: List<Entry> }
+// The sizes that the workshop knows, each with the names that it's sold under, and its rim codes.
+pub type SizeTable { pub readonly entries: List<Entry>, pub readonly codes: CodeIndex }
   // No size is listed twice.
   claim every i in 0..@entries.size {
     every j in 0..i { @entries[i].size != @entries[j].size }
@@ -29,12 +31,13 @@ pub data InchName { diameter: Inches, widths: List<InchMeasure> }
 pub data BadTable { line: Size, message: Text }
 
 // Reads a table from CSV with the columns "size" and "markings", and rows such as
-// "37-590,26 x 1 3/8; 650x35A". A size may have several rows, and other columns are ignored.
+// "37-590,26 x 1 3/8; 650x35A". A size may have several rows. A column "codes" may list the rim's
+// codes, such as "EA3; Z9", and other columns are ignored.
 // One bad row fails the whole table, since without it an ambiguous marking could look certain.
 export fn SizeTable.read(contents: [u8]) -> SizeTable fails BadTable {
   // No size or name is lost or made up. Losing one could make an ambiguous marking look certain.
   claim if read_rows(contents.utf8_lossy()) returns rows {
-    succeeds and say_the_same(result.entries, rows)
+    succeeds and say_the_same(result.entries, rows.entries)
   } else {
     fails
   }
@@ -70,12 +73,15 @@ spec fn say_the_same(a: [Entry], b: [Entry]) -> Bool {
   }
 }
 
-fn join_rows(rows: [Entry]) -> SizeTable {
-  claim say_the_same(result.entries, rows)
+// An entry for each row, and all the rows' codes in order.
+type Rows { entries: List<Entry> = [], listings: List<Listing> = [] }
 
-  var table = SizeTable { entries: [] }
-  for at, row in rows {
-    invariant say_the_same(table.entries, rows[..at])
+fn join_rows(rows: Rows) -> SizeTable {
+  claim say_the_same(result.entries, rows.entries)
+
+  var table = SizeTable { entries: [], codes: CodeIndex.new(rows.listings) }
+  for at, row in rows.entries {
+    invariant say_the_same(table.entries, rows.entries[..at])
 
     table.add(row)
   }
@@ -102,24 +108,30 @@ fn SizeTable.add(edit self, row: Entry) {
   }
 }
 
-fn read_rows(text: Str) -> List<Entry> {
+fn read_rows(text: Str) -> Rows {
   // There's an entry for every line of cells after the header.
   spec records = csv.table_of(csv.without_bom(text, true), ',')
 
-  claim if succeeds { result.size == records.size - 1 }
+  claim if succeeds { result.entries.size == records.size - 1 }
 
-  var reader = csv.named_reader(text, ','), rows = List<Entry>()
+  var reader = csv.named_reader(text, ','), rows = Rows {}
   reader.rename_columns(name => name.trim().lower_ascii())
   while reader.next() {
-    invariant rows.size + csv.table_of(reader.remaining(), ',').size == max(records.size - 1, 0)
+    invariant rows.entries.size + csv.table_of(reader.remaining(), ',').size
+      == max(records.size - 1, 0)
 
     (some(size), some(names)) = (reader.get("size"), reader.get("markings"))
       else fail BadTable { line: 1, message: `the header needs the columns "size" and "markings"` }
 
-    rows.push(read_row(size, names, reader.line))
+    entry = read_row(size, names, reader.line)
+    if reader.get("codes") is some(cell) {
+      rows.listings.append(read_codes(cell, entry.size.rim, reader.line))
+    }
+
+    rows.entries.push(entry)
   }
 
-  if rows.is_empty() { fail BadTable { line: 1, message: "the table has no sizes" } }
+  if rows.entries.is_empty() { fail BadTable { line: 1, message: "the table has no sizes" } }
   rows
 }
 
@@ -173,6 +185,19 @@ fn read_row(size_cell: Str, names_cell: Str, line: Size) -> Entry {
   }
 
   entry
+}
+
+fn read_codes(cell: Str, rim: Millimeters, line: Size) -> List<Listing> {
+  var listings = List<Listing>()
+  for part in cell.split(';') {
+    spelling = unicode.trim(part)
+    if spelling.is_empty() { continue }
+    code = Code.read(spelling)
+      else fail BadTable { line, message: "\"{spelling}\" isn't a rim code such as EA3" }
+    listings.push(Listing { code, rim, spelling })
+  }
+
+  listings
 }
 
 fn read_size(cell: Str) -> TireSize? {

@@ -89,6 +89,27 @@ test "a French name's diameter is at least 90 mm" {
   expect refusal("size,markings\n28-622,90x28C") == "accepted"
 }
 
+fn rims_with(table: SizeTable, spelling: Str) -> List<Int> {
+  code = Code.read(spelling) else panic("each case is a code")
+  [590, 597, 622].filter(rim => table.codes.has(code, rim))
+}
+
+test "a code belongs to its row's rim, and may belong to several" {
+  table = SizeTable.read(
+    "size, Codes,markings\n37-590,EA3; Z9,\n28-622, ,\n37-597,z-9;,\n37-597,\u{a0}S-6 ,"
+  )
+  expect rims_with(table, "ea3") == [590] and rims_with(table, "S6") == [597]
+  expect rims_with(table, "Z9") == [590, 597] and rims_with(table, "K35") == []
+}
+
+test "anything but a code in the column of codes refuses the table" {
+  cell = each("C3", "Schwinn", "590", "EA3 Z9", "EA3,Z9", "EA3\nZ9", "K123456", "-")
+  before = each("", "S-6; ")
+  expect refusal(
+    "size,markings,codes\n37-590,26 x 1 3/8,EA3; Z9; e.a.3\n37-597,26 x 1 3/8,\"{before}{cell}\""
+  ) == "3: \"{cell}\" isn't a rim code such as EA3"
+}
+
 test refusal {
   ""                                   => "1: the table has no sizes"
   "size,markings\n"                    => "1: the table has no sizes"

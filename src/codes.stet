@@ -1,0 +1,37 @@
+// Rim codes, such as EA3 and S-6, which tell apart rims whose tires have the same inch marking.
+
+import ./sizes { Millimeters }
+
+// A code's letters and digits, as a number in base 36, so that E.A.3 and ea3 are equal. Since none
+// begins with 0, different codes have different numbers.
+pub data Code { number: Int }
+
+pub fn Code.read(spelling: Str) -> Code? {
+  bare = spelling.replace(".", "").replace("-", "").replace("–", "").lower_ascii()
+
+  // A to D and X already have a meaning in a marking.
+  if bare.bytes is not ['e'..='w' | 'y' | 'z', ..] { return none }
+  if bare.size > 6 or not bare.bytes.any(byte => byte.is_digit()) { return none }
+  Code { number: try bare.parse_digits(36) }
+}
+
+// A code that the table lists under a rim.
+pub data Listing { code: Code, rim: Millimeters, spelling: Text }
+
+// The rims that each of a table's codes belongs to.
+pub type CodeIndex {
+  pub readonly rims: Set<(Code, Millimeters)>,  // These are in the table's order.
+  spellings: Map<Code, Text>,
+}
+
+pub fn CodeIndex.new(listings: [Listing]) -> CodeIndex {
+  var index = CodeIndex { rims: Set(), spellings: Map() }
+  for listing in listings {
+    index.rims.add((listing.code, listing.rim))
+    _ = index.spellings.get_or_insert(listing.code, listing.spelling)
+  }
+
+  index
+}
+
+pub fn CodeIndex.has(self, code: Code, rim: Millimeters) -> Bool { @rims.has((code, rim)) }
