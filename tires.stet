@@ -6,6 +6,7 @@ must not panic
 import ./src/markings { Marking }
 import ./src/matching { all_agree, can_mean, possible_sizes }
 import ./src/phrases { Phrase }
+import ./src/sidewalls
 import ./src/size_table { Entry, SizeTable }
 import ./src/sizes { Millimeters, TireSize }
 import ./src/tubes
@@ -37,6 +38,15 @@ export fn identify(table: SizeTable, typed: [u8]) -> Verdict fails BadMarking {
   claim if judge(table, found) fails refusal { fails refusal }
 
   judge(table, phrases.split(typed.utf8_lossy()))
+}
+
+// `ignored` has the words that were skipped, in order and as typed.
+pub data SidewallVerdict { verdict: Verdict, ignored: List<Text> }
+
+// Like `identify`, but for all that's printed on a tire, such as "Kenda 26 x 1 3/8".
+export fn identify_sidewall(table: SizeTable, typed: [u8]) -> SidewallVerdict fails BadMarking {
+  sidewall = sidewalls.read(typed.utf8_lossy())
+  SidewallVerdict { verdict: judge(table, sidewall.markings), ignored: sidewall.ignored }
 }
 
 // Whether the phrase is a marking that can mean the entry's size.

@@ -3,8 +3,10 @@ import ./src/inches { InchMeasure }
 import ./src/size_table { BadTable }
 import ./src/tube_markings
 
-fn verdict_on(typed: Str) -> Text {
-  match identify(example_table(), typed) {
+fn verdict_on(typed: Str) -> Text { describe(identify(example_table(), typed)) }
+
+fn describe(verdict: Verdict) -> Text {
+  match verdict {
     :identified(tire) => "{spell([tire.size])} labeled {tire.label}"
     :undecided(choices) => "{spell(choices.sizes)} on {choices.rims}"
     :conflicting(readings) =>
@@ -240,4 +242,43 @@ test read_label {
   "ETRTO 37"      => none
   "37-590"        => none
   ""              => none
+}
+
+fn sidewall_of(typed: Str) -> SidewallVerdict { identify_sidewall(example_table(), typed) }
+
+fn verdict_on_sidewall(typed: Str) -> Text {
+  answer = sidewall_of(typed)
+  ([describe(answer.verdict)] + answer.ignored).join("; ")
+}
+
+test verdict_on_sidewall {
+  "Kenda 26 x 1 3/8"        => "37-597 37-590 on [590, 597]; Kenda"
+  "26 x 1 3/8; 35"          => "37-590 labeled ETRTO 37-590"
+  "700 x 28 mm"             => "28-622 labeled ETRTO 28-622"
+  "26 x 1.75 Kenda 26 x 1¾" => "26 x 1.75 is 47-559, but 26 x 1¾ is 47-571; Kenda"
+}
+
+test "a sidewall is unreadable if skipping part of it could give a wrong size" {
+  (typed, named) = each(
+    ("26 x 1 3/8; max 35", "35"),
+    ("Sprint 28; 700C", "28"),
+    ("26 x Kenda 1.75", "26 x"),
+    ("700x23C Tubular", "700x23C Tubular"),
+    ("7OOx28C 28-622", "7OOx28C"),
+    ("26 x 1 ⅜in", "26 x 1 ⅜in"),
+  )
+  expect sidewall_of(typed) fails :unreadable("{named}")
+}
+
+test "a sidewall with no marking is blank" {
+  expect sidewall_of(each("", " ; ", "ETRTO", "Kenda", "Kenda (ISO) Sport")) fails :blank
+}
+
+test "a semicolon keeps a number apart from a word" {
+  expect sidewall_of("Kenda; 26").verdict == identify(example_table(), "26")
+}
+
+test "only a sidewall has its words skipped" {
+  expect identify(example_table(), "Kenda 700x28C") fails :unreadable(_)
+  expect tube_markings.parse_all("Kenda 700x28-32C") is none
 }

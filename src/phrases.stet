@@ -46,7 +46,7 @@ pub fn Token.as_inches(self) -> InchMeasure? {
   }
 }
 
-fn Token.is_value(self) -> Bool { self is :number(_) | :millimeters(_) | :inches(_) | :worn }
+pub fn Token.is_value(self) -> Bool { self is :number(_) | :millimeters(_) | :inches(_) | :worn }
 
 pub data Phrase { text: Text = "", tokens: List<Token> = [] }
 
@@ -285,6 +285,9 @@ table symbol(char: Char) -> Token {
   ';' or ',' or '(' or ')' or '\n' => :separator
   else                             => :other
 }
+
+// A space or a separator, which sets off a word on a sidewall.
+pub fn is_boundary(char: Char) -> Bool { char.is_space() or symbol(char) is :separator }
 
 fn eat_inch_mark(edit scanner: Scanner) -> Bool {
   claim follows(scanner, old scanner)
