@@ -40,10 +40,10 @@ export fn identify(table: SizeTable, typed: [u8]) -> Verdict fails BadMarking {
   judge(table, phrases.split(typed.utf8_lossy()))
 }
 
-// `ignored` has the words that were skipped, in order and as typed.
+// `ignored` has the words and pressures that were skipped, in order and as typed.
 pub data SidewallVerdict { verdict: Verdict, ignored: List<Text> }
 
-// Like `identify`, but for all that's printed on a tire, such as "Kenda 26 x 1 3/8".
+// Like `identify`, but for all that's printed on a tire, such as "Kenda 26 x 1 3/8 55 PSI".
 export fn identify_sidewall(table: SizeTable, typed: [u8]) -> SidewallVerdict fails BadMarking {
   sidewall = sidewalls.read(typed.utf8_lossy())
   SidewallVerdict { verdict: judge(table, sidewall.markings), ignored: sidewall.ignored }

@@ -252,17 +252,32 @@ fn verdict_on_sidewall(typed: Str) -> Text {
 }
 
 test verdict_on_sidewall {
-  "Kenda 26 x 1 3/8"        => "37-597 37-590 on [590, 597]; Kenda"
+  "Kenda 26 x 1 3/8 55 PSI" => "37-597 37-590 on [590, 597]; Kenda; 55 PSI"
+  "26 x 1 3/8; 35 psi"      => "37-597 37-590 on [590, 597]; 35 psi"
+  "700x28C 200 psi"         => "28-622 labeled ETRTO 28-622; 200 psi"
   "26 x 1 3/8; 35"          => "37-590 labeled ETRTO 37-590"
   "700 x 28 mm"             => "28-622 labeled ETRTO 28-622"
   "26 x 1.75 Kenda 26 x 1¾" => "26 x 1.75 is 47-559, but 26 x 1¾ is 47-571; Kenda"
+}
+
+test "a whole sidewall is read, with its words and pressures in order and as typed" {
+  typed = "Schwalbe Marathon 37-622 (28 x 1.40 - 700x35C) Max. 6,0 bar/85 psi"
+  expect verdict_on_sidewall(typed)
+    == "37-622 labeled ETRTO 37-622; Schwalbe; Marathon; Max.; 6,0 bar; 85 psi"
+  expect identify(example_table(), typed) fails :unreadable("Schwalbe Marathon")
+  expect verdict_on_sidewall("26 x 1 3/8 inflate 35 to 55psi (240-380 kPa)")
+    == "37-597 37-590 on [590, 597]; inflate; 35 to 55psi; 240-380 kPa"
 }
 
 test "a sidewall is unreadable if skipping part of it could give a wrong size" {
   (typed, named) = each(
     ("26 x 1 3/8; max 35", "35"),
     ("Sprint 28; 700C", "28"),
+    ("26 x 2 bar", "26 x"),
     ("26 x Kenda 1.75", "26 x"),
+    ("700x28C 28-622 PSI", "28-622 PSI"),
+    ("700x28C 201 psi", "700x28C 201 psi"),
+    ("700x28C 99 kPa", "700x28C 99 kPa"),
     ("700x23C Tubular", "700x23C Tubular"),
     ("7OOx28C 28-622", "7OOx28C"),
     ("26 x 1 ⅜in", "26 x 1 ⅜in"),
@@ -271,7 +286,7 @@ test "a sidewall is unreadable if skipping part of it could give a wrong size" {
 }
 
 test "a sidewall with no marking is blank" {
-  expect sidewall_of(each("", " ; ", "ETRTO", "Kenda", "Kenda (ISO) Sport")) fails :blank
+  expect sidewall_of(each("", " ; ", "ETRTO", "Kenda 65 PSI", "Kenda (ISO) Sport")) fails :blank
 }
 
 test "a semicolon keeps a number apart from a word" {

@@ -273,7 +273,7 @@ fn eat_token(edit scanner: Scanner) -> Token {
   :inches(inches.whole(value) else return :other)
 }
 
-table symbol(char: Char) -> Token {
+pub table symbol(char: Char) -> Token {
   'x' or 'X' or '×' or '*'         => :times
   '-' or '–'                       => :dash
   '/'                              => :slash
@@ -286,7 +286,7 @@ table symbol(char: Char) -> Token {
   else                             => :other
 }
 
-// A space or a separator, which sets off a word on a sidewall.
+// A space or a separator, which sets off a word or a pressure on a sidewall.
 pub fn is_boundary(char: Char) -> Bool { char.is_space() or symbol(char) is :separator }
 
 fn eat_inch_mark(edit scanner: Scanner) -> Bool {
@@ -301,7 +301,7 @@ fn eat_inch_mark(edit scanner: Scanner) -> Bool {
 }
 
 // Consumes the first of the spellings that comes next, in either case.
-fn eat_any(edit scanner: Scanner, spellings: [Str]) -> Bool {
+pub fn eat_any(edit scanner: Scanner, spellings: [Str]) -> Bool {
   for spelling in spellings {
     next = scanner.rest.first_bytes(spelling.size)
     if next.equals_no_case_ascii(spelling) { return scanner.eat(next) }

@@ -1,10 +1,11 @@
 // Picks out the markings from everything that's printed on a tire.
 
-import scan
+import scan { Scanner }
 import unicode
-import ./inches { is_gap }
+import ./inches { digits, is_gap }
 import ./markings
 import ./phrases { Phrase, Token }
+import ./pressures { Unit }
 
 // The markings, and what was skipped, each in the order that they were typed.
 pub data Sidewall { markings: List<Phrase> = [], ignored: List<Text> = [] }
@@ -21,7 +22,8 @@ pub fn read(text: Str) -> Sidewall {
           precedes_word: pieces.get(at + 1)?.kind == :word,
         )
       )
-      :word => sidewall.ignored.push(piece.text)
+      :word | :pressure => sidewall.ignored.push(piece.text)
+      :divider => {}
     }
   }
 
@@ -48,7 +50,7 @@ fn is_just_number(phrase: Phrase) -> Bool {
 }
 
 // Whatever isn't known to be something else is taken for markings, so it's read or refused.
-type Kind = markings | word
+type Kind = markings | word | pressure | divider
 
 type Piece { kind: Kind, text: Text }
 
@@ -58,13 +60,13 @@ fn cut(text: Str) -> List<Piece> {
     return [Piece { kind: :markings, text }]
   }
 
-  var pieces = List<Piece>(), rest = text, follows_marking = false
+  var pieces = List<Piece>(), rest = text, previous: Kind? = none
   while not rest.is_empty() {
-    (kind, size) = measure_piece(rest, follows_marking)
+    (kind, size) = measure_piece(rest, previous)
     typed = rest.first_bytes(size)
     rest = rest[typed.size..]
     if not typed.chars.all(is_gap) {
-      follows_marking = kind is :markings and not typed.chars.any(phrases.is_boundary)
+      previous = if typed.chars.all(phrases.is_boundary) { none } else { kind }
     }
 
     if kind is :markings and edit pieces.last() is some(last) and last.kind is :markings {
@@ -77,23 +79,58 @@ fn cut(text: Str) -> List<Piece> {
   pieces
 }
 
-// Returns the kind and size of what the text begins with.
-fn measure_piece(text: Str, follows_marking: Bool) -> (Kind, Size) {
+// Returns the kind and size of what the text begins with. `previous` is the kind of what came
+// before, apart from spaces, or none after a separator.
+fn measure_piece(text: Str, previous: Kind?) -> (Kind, Size) {
+  if previous == :pressure and text.starts_with("/") { return (:divider, 1) }
+  if pressures.leading(text) is some(pressure) { return (:pressure, pressure.size) }
+
   var scanner = scan.new(text)
-  if not scanner.eat_chars_while(phrases.is_boundary).is_empty() {
-    return (:markings, scanner.offset())
+  if not scanner.eat_chars_while(is_gap).is_empty() {
+    gap = scanner.offset()
+    if phrases.eat_any(edit scanner, ["-", "–"]) and is_after_dividing_dash(scanner.rest) {
+      return (:divider, scanner.offset())
+    }
+
+    return (:markings, gap)
   }
 
-  run = scanner.eat_chars_while(char => not phrases.is_boundary(char))
-  if is_word(run) and not may_be_in_marking(run, follows_marking, scanner.rest) {
+  run = eat_run(edit scanner)
+  if run.is_empty() { return (:markings, 1) }  // This is a separator.
+  if is_word(run) and not may_be_in_marking(run, previous == :markings, scanner.rest) {
     return (:word, run.size)
   }
 
-  (:markings, run.size)
+  // Otherwise 26x1,75 psi would be a 26x1 and a pressure.
+  if may_take_decimal_comma(run) and scanner.rest.bytes is [',', '0'..='9', ..] {
+    _ = scanner.eat(",")
+    _ = eat_run(edit scanner)
+  }
+
+  (:markings, scanner.offset())
 }
 
-// The first is for another kind of rim, and the others are units, which belong to a number.
-const never_skipped: List<Text> = ["tubular", "mm", "psi", "bar", "kpa"]
+// Consumes everything up to the next space or separator.
+fn eat_run(edit scanner: Scanner) -> Str {
+  scanner.eat_chars_while(char => not phrases.is_boundary(char))
+}
+
+// Whether this is a space, a whole number, an x and a width. The X of "28 - 622 X-King" isn't one.
+fn is_after_dividing_dash(text: Str) -> Bool {
+  var scanner = scan.new(text)
+  if scanner.eat_chars_while(is_gap).is_empty() or scanner.eat_while(digits).is_empty() {
+    return false
+  }
+
+  _ = scanner.eat_chars_while(is_gap)
+  scanner.next().map(phrases.symbol) == :times and may_begin_with_number(scanner.rest)
+}
+
+// A fraction or a decimal can't take one, and nor can a marking's rim, as in 37-622,85 psi.
+fn may_take_decimal_comma(run: Str) -> Bool {
+  head = run.trim_end_chars(digits)
+  head.is_empty() or (1 <= run.size - head.size <= 2 and head.bytes is not [.., '/' | '.'])
+}
 
 fn is_word(run: Str) -> Bool {
   // A byte that wasn't UTF-8 may have been a fraction.
@@ -101,9 +138,14 @@ fn is_word(run: Str) -> Bool {
 
   chars = run.lower_ascii().char_list()
   chars.count(unicode.is_letter) >= 2
-    and not chars
-      .split_where(char => not unicode.is_letter(char))
-      .any(letters => never_skipped.any(word => word.char_list() == letters))
+    and not chars.split_where(char => not unicode.is_letter(char)).any(is_never_skipped)
+}
+
+// A tubular needs another kind of rim, and a unit belongs to a number.
+fn is_never_skipped(letters: [Char]) -> Bool {
+  var name = ""
+  for letter in letters { name.push_char(letter) }
+  name == "tubular" or name == "mm" or Unit.from_name(name) is not none
 }
 
 // A digit, or a sign such as ⅜.
@@ -133,7 +175,7 @@ fn may_follow(previous: Token, token: Token) -> Bool {
 fn may_begin_with_number(text: Str) -> Bool {
   var scanner = scan.new(text)
   _ = scanner.eat_chars_while(is_gap)
-  run = scanner.eat_chars_while(char => not phrases.is_boundary(char))
+  run = eat_run(edit scanner)
 
   // ETRTO and ISO have no tokens, and a number may follow them.
   not run.is_empty() and (tokens_of(run).first()?.is_value() else true)

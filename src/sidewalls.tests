@@ -54,5 +54,47 @@ test sorted_out {
   "Schwalbe CX 35-622"       => "35-622 | [Schwalbe] | [CX]"
   "35-622 CX Comp"           => "35-622 | [CX] | [Comp]"
   "35-622 XC 700x35C DC"     => "35-622 | 700x35C | [XC] | [DC]"
+  "28 - 622 X-King"          => "28 - 622 | [X-King]"
+  "Kenda 26 - 700x35C"       => "26! | 700x35C | [Kenda]"
+  "(28 x 1.40) - 700x35C"    => "28 x 1.40 | 700x35C"
+  "700C 55 psi; / 28"        => "700C | / 28! | [55 psi]"
+  "700C/55 psi"              => "700C/55 psi!"
   "Kenda 20 x 2, 20"         => "20 x 2, 20! | [Kenda]"
+}
+
+test "a pressure divides markings as a semicolon does, and so does a slash after it" {
+  before = each(" ", "\u{a0}", ";", ", ", " (", "\n")
+  after = each(" ", ",", ")", "\r\n", "/", " / ", " /")
+  expect sorted_out("26 x 2{before}35 to 55psi{after}50-559") == "26 x 2 | 50-559 | [35 to 55psi]"
+  expect sorted_out("26{before}4 BAR{after}559") == "26 | 559 | [4 BAR]"
+}
+
+test "a spaced dash divides markings if a whole number and an x follow it" {
+  (first, dash) = (each("28 x 1.40", "37-622", "700C", "622"), each(" - ", "\u{a0}–  "))
+  second = each("700x35C", "700 X 35C", "28×1.40", "28 * 1 3/8", "28 x ?")
+  expect sorted_out("{first}{dash}{second}") == "{first} | {second}"
+}
+
+test "no other dash or slash divides them" {
+  text = each("700C - 37-622", "700C - 27.5 x 2", "700C -700x35C", "700C- 700x35C", "700C / 28")
+  expect sorted_out("55 psi; {text}") == "{text}! | [55 psi]"
+}
+
+test "a pressure never takes part of a marking and leaves the rest to be believed" {
+  (typed, found) = each(
+    ("26 x 1,75 psi", "26 x! | [1,75 psi]"),
+    ("26x1,75 psi", "26x1,75 psi!"),
+    ("700x28,85 psi", "700x28,85 psi!"),
+    ("700C 200,5 psi", "700C 200! | 5 psi!"),
+    ("26 x 1 3/8 bar", "26 x 1 3/8 bar!"),
+    ("26 x 2 - 4 bar", "26 x! | [2 - 4 bar]"),
+    ("28 - 622 kPa", "28 -! | [622 kPa]"),
+    ("700C 28 to 622 kPa", "700C 28! | [to] | [622 kPa]"),
+  )
+  expect sorted_out(typed) == found
+}
+
+test "a comma that can't be a decimal point sets off a pressure" {
+  marking = each("37-622", "700x28C", "26 x 1 3/8", "26 x 1⅜", "26x1.75", "26 x 1,75", `26"`)
+  expect sorted_out("{marking},65 psi") == "{marking} | [65 psi]"
 }

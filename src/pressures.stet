@@ -1,0 +1,49 @@
+// The pressures that are printed on a tire, such as "6,0 bar" and "35 to 55psi".
+
+import scan { Scanner }
+import ./inches { digits, is_gap }
+import ./phrases
+
+// The limits keep a size, such as the 28-622 of "28-622 PSI", from being skipped as a pressure.
+pub table Unit | low: Int | high: Int {
+  psi          | 0        | 200
+  bar          | 0        | 15
+  kpa          | 100      | 1500
+}
+
+// Returns the pressure that the text begins with, if a space, separator or slash sets it off.
+pub fn leading(text: Str) -> Str? {
+  var scanner = scan.new(text)
+  first = try eat_number(edit scanner)
+  second = if eat_joint(edit scanner) { try eat_number(edit scanner) } else { first }
+  name = scanner.eat_chars_while(char => char != '/' and not phrases.is_boundary(char))
+  unit = try Unit.from_name(name.lower_ascii())
+  if unit.allows(first) and unit.allows(second) { text.first_bytes(scanner.offset()) } else { none }
+}
+
+// A decimal may have any number of places, so this only keeps whether they add anything.
+type Number { whole: Int, has_fraction: Bool }
+
+fn Unit.allows(self, number: Number) -> Bool {
+  @low <= number.whole <= @high and not (number.whole == @high and number.has_fraction)
+}
+
+// Consumes a whole or decimal number, and any spaces after it.
+fn eat_number(edit scanner: Scanner) -> Number? {
+  whole = try scanner.eat_while(digits).to_int()
+  var has_fraction = false
+  if scanner.eat(".") or scanner.eat(",") {
+    places = scanner.eat_while(digits)
+    if places.is_empty() { return none }
+    has_fraction = places.bytes.any(digit => digit != '0')
+  }
+
+  _ = scanner.eat_chars_while(is_gap)
+  Number { whole, has_fraction }
+}
+
+fn eat_joint(edit scanner: Scanner) -> Bool {
+  if not phrases.eat_any(edit scanner, ["-", "–", "to"]) { return false }
+  _ = scanner.eat_chars_while(is_gap)
+  true
+}
