@@ -1,6 +1,7 @@
 # Notes
 
 ## Open questions
+- **Does `S-7` also mean 23-571 and 25-571?** The sidewall ticket's case 4 lists only 47-571 and 47-419. But its rule, like its case 2, has a code mean every size on its rims, and the sample has those two on the 571 mm rim as well. The program follows the rule, so that conflict lists all four.
 - **Should other names for a tubular be refused?** Only `tubular` is, so `Tubulars`, `sew-up` and `boyau` are skipped as words, and such a tire gets an ordinary label.
 - **Should a code such as `ISO26` refuse the table?** It has a code's shape, so it loads. But `identify` reads it as the number 26, so a sidewall does too (rule 10), and it can't be typed as a code.
 

@@ -50,24 +50,26 @@ export fn identify_sidewall(table: SizeTable, typed: [u8]) -> SidewallVerdict fa
 }
 
 // Whether the phrase is a marking that can mean the entry's size.
-spec fn stands_for(phrase: Phrase, entry: Entry) -> Bool {
-  markings.parse(phrase.tokens) is some(marking) and can_mean(marking, entry)
+spec fn stands_for(table: SizeTable, phrase: Phrase, entry: Entry) -> Bool {
+  markings.parse(phrase.tokens) is some(marking) and can_mean(table, marking, entry)
 }
 
-spec fn is_candidate(entry: Entry, typed: [Phrase]) -> Bool {
-  every phrase in typed { stands_for(phrase, entry) }
+spec fn is_candidate(table: SizeTable, entry: Entry, typed: [Phrase]) -> Bool {
+  every phrase in typed { stands_for(table, phrase, entry) }
 }
 
 spec fn is_unreadable(phrase: Phrase) -> Bool { markings.parse(phrase.tokens) is none }
 
 spec fn is_in_table(table: SizeTable, phrase: Phrase) -> Bool {
-  any entry in table.entries { stands_for(phrase, entry) }
+  any entry in table.entries { stands_for(table, phrase, entry) }
 }
 
 // Whether this has the phrase's text, and just those sizes that the phrase can mean by itself.
 spec fn Reading.explains(self, phrase: Phrase, table: SizeTable) -> Bool {
   @marking == phrase.text
-    and (every entry in table.entries { @sizes.has(entry.size) == stands_for(phrase, entry) })
+    and (every entry in table.entries {
+      @sizes.has(entry.size) == stands_for(table, phrase, entry)
+    })
     and every size in @sizes {
       any entry in table.entries { entry.size == size }
     }
@@ -84,7 +86,9 @@ spec fn Verdict.offers(self, size: TireSize) -> Bool {
 fn judge(table: SizeTable, typed: [Phrase]) -> Verdict fails BadMarking {
   // The sizes that are offered are exactly those of the table on which every marking agrees.
   claim if succeeds {
-    every entry in table.entries { result.offers(entry.size) == is_candidate(entry, typed) }
+    every entry in table.entries {
+      result.offers(entry.size) == is_candidate(table, entry, typed)
+    }
   }
 
   claim if succeeds {
@@ -96,12 +100,13 @@ fn judge(table: SizeTable, typed: [Phrase]) -> Verdict fails BadMarking {
   }
 
   claim if fails {
-    typed.is_empty() or every entry in table.entries { not is_candidate(entry, typed) }
+    typed.is_empty() or every entry in table.entries { not is_candidate(table, entry, typed) }
   }
 
   // A rim is declared exactly when there's one candidate, and its label reads back as that size.
   claim if succeeds {
-    (result is :identified(_)) == (table.entries.count(entry => is_candidate(entry, typed)) == 1)
+    (result is :identified(_))
+      == (table.entries.count(entry => is_candidate(table, entry, typed)) == 1)
   }
 
   claim if succeeds and result is :identified(tire) { read_label(tire.label) == some(tire.size) }
@@ -118,7 +123,7 @@ fn judge(table: SizeTable, typed: [Phrase]) -> Verdict fails BadMarking {
   // An undecided verdict has several sizes, and each of their rims once, from the smallest up.
   claim if succeeds and result is :undecided(Undecided { sizes: left, rims }) {
     left.size >= 2
-      and left.size == table.entries.count(entry => is_candidate(entry, typed))
+      and left.size == table.entries.count(entry => is_candidate(table, entry, typed))
       and (every rim: Millimeters { rims.has(rim) == left.any(size => size.rim == rim) })
       and every at in 1..rims.size { rims[at - 1] < rims[at] }
   }
@@ -148,7 +153,9 @@ fn judge(table: SizeTable, typed: [Phrase]) -> Verdict fails BadMarking {
   parsed = parse_all(typed)
 
   // This carries the claims of `possible_sizes`, which are about markings, over to the phrases.
-  prove every entry in table.entries { is_candidate(entry, typed) == all_agree(parsed, entry) }
+  prove every entry in table.entries {
+    is_candidate(table, entry, typed) == all_agree(table, parsed, entry)
+  }
 
   candidates = possible_sizes(table, parsed)
   match candidates {

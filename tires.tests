@@ -252,12 +252,19 @@ fn verdict_on_sidewall(typed: Str) -> Text {
 }
 
 test verdict_on_sidewall {
-  "Kenda 26 x 1 3/8 55 PSI" => "37-597 37-590 on [590, 597]; Kenda; 55 PSI"
-  "26 x 1 3/8; 35 psi"      => "37-597 37-590 on [590, 597]; 35 psi"
-  "700x28C 200 psi"         => "28-622 labeled ETRTO 28-622; 200 psi"
-  "26 x 1 3/8; 35"          => "37-590 labeled ETRTO 37-590"
-  "700 x 28 mm"             => "28-622 labeled ETRTO 28-622"
-  "26 x 1.75 Kenda 26 x 1¾" => "26 x 1.75 is 47-559, but 26 x 1¾ is 47-571; Kenda"
+  "Kenda 26 x 1 3/8 55 PSI"          => "37-597 37-590 on [590, 597]; Kenda; 55 PSI"
+  "26 x 1 3/8; 35 psi"               => "37-597 37-590 on [590, 597]; 35 psi"
+  "700x28C 200 psi"                  => "28-622 labeled ETRTO 28-622; 200 psi"
+  "26 x 1 3/8; 35"                   => "37-590 labeled ETRTO 37-590"
+  "26 x 1 3/8 E.A.3"                 => "37-590 labeled ETRTO 37-590"
+  "26 x 1 3/8 to fit Schwinn s6 rim" => "37-597 labeled ETRTO 37-597; to; fit; Schwinn; rim"
+  "26 x 1 1/4 S-6"                   => "32-597 labeled ETRTO 32-597"
+  "EA3"                              => "32-590 37-590 on [590]"
+  "26 x 1 3/4 S-7"                   => "47-571 labeled ETRTO 47-571"
+  "37-590 S-6"                       => "37-590 is 37-590, but S-6 is 32-597 37-597"
+  "EA3 EA1"                          => "EA3 is 32-590 37-590, but EA1 is 32-597 37-597"
+  "700 x 28 mm"                      => "28-622 labeled ETRTO 28-622"
+  "26 x 1.75 Kenda 26 x 1¾"          => "26 x 1.75 is 47-559, but 26 x 1¾ is 47-571; Kenda"
 }
 
 test "a whole sidewall is read, with its words and pressures in order and as typed" {
@@ -285,6 +292,19 @@ test "a sidewall is unreadable if skipping part of it could give a wrong size" {
   expect sidewall_of(typed) fails :unreadable("{named}")
 }
 
+test "a code means every size on its rims, in a conflict too" {
+  // The sample has two narrow sizes on the 571 mm rim, besides the one whose row has S-7.
+  expect verdict_on_sidewall("Schwinn 26 x 1.75 S-7")
+    == "26 x 1.75 is 47-559, but S-7 is 23-571 25-571 47-571 47-419; Schwinn"
+}
+
+test "a code that the table lacks is refused" {
+  expect sidewall_of("27 x 1 1/4 K35") fails :not_in_table("K35")
+
+  table = SizeTable.read("size,markings\n37-590,26 x 1 3/8\n37-597,26 x 1 3/8")
+  expect identify_sidewall(table, "26 x 1 3/8 EA3") fails :not_in_table("EA3")
+}
+
 test "a sidewall with no marking is blank" {
   expect sidewall_of(each("", " ; ", "ETRTO", "Kenda 65 PSI", "Kenda (ISO) Sport")) fails :blank
 }
@@ -293,7 +313,8 @@ test "a semicolon keeps a number apart from a word" {
   expect sidewall_of("Kenda; 26").verdict == identify(example_table(), "26")
 }
 
-test "only a sidewall has its words skipped" {
+test "only a sidewall has words and codes" {
+  expect identify(example_table(), "26 x 1 3/8; EA3") fails :unreadable("EA3")
   expect identify(example_table(), "Kenda 700x28C") fails :unreadable(_)
   expect tube_markings.parse_all("Kenda 700x28-32C") is none
 }

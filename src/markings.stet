@@ -1,11 +1,12 @@
 // A tire's markings, as far as they could be read. None of this needs the size table.
 
+import ./codes { Code }
 import ./inches { InchMeasure, Inches }
 import ./phrases { Letter, Token }
 import ./sizes { Millimeters }
 
 // In each kind of marking, a part is none if it was worn away or left out.
-pub type Marking = metric(Metric) | french(French) | inch(Inch) | lone(Lone)
+pub type Marking = metric(Metric) | french(French) | inch(Inch) | lone(Lone) | code(Code)
 
 // Such as 28-622.
 pub data Metric { width: Millimeters? = none, rim: Millimeters? = none }
@@ -38,6 +39,7 @@ spec fn Marking.keeps(self, token: Token) -> Bool {
     :inch(Inch { diameter, widths }) =>
       token.as_inches() is some(measure) and (diameter == measure.value or widths.has(measure))
     :lone(Lone { number, .. }) => token.as_millimeters() == number
+    :code(code) => token == :code(code)
   }
 }
 
@@ -56,6 +58,7 @@ pub fn parse(tokens: [Token]) -> Marking? {
   }
 
   if tokens.all(token => token is :worn | :times | :dash) { return none }
+  if tokens is [:code(code)] { return :code(code) }
   if parse_lone(tokens) is some(lone) { return :lone(lone) }
   if parse_inch(tokens) is some(inch) { return :inch(inch) }
   if parse_metric(tokens) is some(metric) { return :metric(metric) }

@@ -8,22 +8,22 @@ import ./sizes { TireSize }
 
 // Returns the sizes that every marking can mean, in the table's order.
 pub fn possible_sizes(table: SizeTable, markings: [Marking]) -> List<TireSize> {
-  claim every entry in table.entries { result.has(entry.size) == all_agree(markings, entry) }
+  claim every entry in table.entries { result.has(entry.size) == all_agree(table, markings, entry) }
   claim every size in result {
     any entry in table.entries { entry.size == size }
   }
 
-  claim result.size == table.entries.count(entry => all_agree(markings, entry))
+  claim result.size == table.entries.count(entry => all_agree(table, markings, entry))
 
-  table.entries.filter(entry => all_agree(markings, entry)).map(entry => entry.size)
+  table.entries.filter(entry => all_agree(table, markings, entry)).map(entry => entry.size)
 }
 
-pub fn all_agree(markings: [Marking], entry: Entry) -> Bool {
-  markings.all(marking => can_mean(marking, entry))
+pub fn all_agree(table: SizeTable, markings: [Marking], entry: Entry) -> Bool {
+  markings.all(marking => can_mean(table, marking, entry))
 }
 
 // The rule for `can_mean`. It uses none of the code's helpers, so a slip in one can't change both.
-spec fn describes(marking: Marking, entry: Entry) -> Bool {
+spec fn describes(table: SizeTable, marking: Marking, entry: Entry) -> Bool {
   match marking {
     :metric(Metric { width, rim }) =>
       (width is none or width == entry.size.width) and (rim is none or rim == entry.size.rim)
@@ -45,11 +45,12 @@ spec fn describes(marking: Marking, entry: Entry) -> Bool {
       or number == entry.size.rim
       or (any name in entry.french_names { number == name.width or number == name.diameter })
       or (may_be_inches and any name in entry.inch_names { name.diameter.units == number * 10_000 })
+    :code(code) => table.codes.rims.has((code, entry.size.rim))
   }
 }
 
-pub fn can_mean(marking: Marking, entry: Entry) -> Bool {
-  claim result == describes(marking, entry)
+pub fn can_mean(table: SizeTable, marking: Marking, entry: Entry) -> Bool {
+  claim result == describes(table, marking, entry)
 
   // A letter settles the rim, so it only ever means a size that's sold under that letter.
   claim if result and marking is :french(french) and french.letter is some(letter) {
@@ -70,10 +71,11 @@ pub fn can_mean(marking: Marking, entry: Entry) -> Bool {
   match marking {
     :metric(metric) => matches_size(metric, entry.size)
     :french(french) => french_can_mean(french, entry)
-    :inch(inch) => entry.inch_names.any(name => matches_inch(inch, name))
+    :inch(inch) => inch_can_mean(inch, entry)
     :lone(Lone { number, may_be_inches }) => french_can_mean(French { width: number }, entry)
       or french_can_mean(French { diameter: number }, entry)
       or (may_be_inches and entry.inch_names.any(name => name.diameter == FourPlaces(number)))
+    :code(code) => table.codes.has(code, entry.size.rim)
   }
 }
 
@@ -81,6 +83,10 @@ fn french_can_mean(french: French, entry: Entry) -> Bool {
   entry.french_names.any(name => matches_french(french, name))
     or (french.letter is none
       and matches_size(Metric { width: french.width, rim: french.diameter }, entry.size))
+}
+
+pub fn inch_can_mean(inch: Inch, entry: Entry) -> Bool {
+  entry.inch_names.any(name => matches_inch(inch, name))
 }
 
 fn matches_size(metric: Metric, size: TireSize) -> Bool {
@@ -128,19 +134,24 @@ spec fn is_worn_from(worn: Marking, whole: Marking) -> Bool {
 }
 
 // If wear ruled out the tire's real size, another could be left as the only candidate.
-pub proof fn wear_loses_no_size(worn: Marking, whole: Marking, entry: Entry) {
-  require is_worn_from(worn, whole), can_mean(whole, entry)
+pub proof fn wear_loses_no_size(table: SizeTable, worn: Marking, whole: Marking, entry: Entry) {
+  require is_worn_from(worn, whole), can_mean(table, whole, entry)
 
-  claim can_mean(worn, entry)
+  claim can_mean(table, worn, entry)
 }
 
 // The same from what's typed, when one whole number is all that's left of a marking. A single digit
 // is left out, since that's a width in inches, which is typed as ? x 2.
-pub proof fn one_number_loses_no_size(printed: [Token], left: Token, entry: Entry) {
+pub proof fn one_number_loses_no_size(
+  table: SizeTable,
+  printed: [Token],
+  left: Token,
+  entry: Entry,
+) {
   require printed.has(left), left is :number(value) | :millimeters(value) and value >= 10
 
-  claim if markings.parse(printed) is some(whole) and can_mean(whole, entry) {
-    (markings.parse([left]) is some(worn) and can_mean(worn, entry))
-      and (markings.parse([left, :times, :worn]) is some(first) and can_mean(first, entry))
+  claim if markings.parse(printed) is some(whole) and can_mean(table, whole, entry) {
+    (markings.parse([left]) is some(worn) and can_mean(table, worn, entry))
+      and (markings.parse([left, :times, :worn]) is some(first) and can_mean(table, first, entry))
   }
 }

@@ -53,6 +53,9 @@ test "a letter only matches a name with that letter, and no letter matches any" 
     french_names: [FrenchName { diameter: 700, width: 28, letter: listed }],
   }
 
-  expect can_mean(:french(French { diameter: 700, width: 28, letter: typed }), entry)
-    == (typed is none or typed == listed)
+  expect can_mean(
+    example_table(),
+    :french(French { diameter: 700, width: 28, letter: typed }),
+    entry,
+  ) == (typed is none or typed == listed)
 }

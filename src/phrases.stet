@@ -1,6 +1,7 @@
 // Splits what a volunteer typed into phrases, one for each marking, and those into tokens.
 
 import scan { Scanner }
+import ./codes { Code }
 import ./inches { FourPlaces, InchMeasure }
 import ./scanning { eaten, follows }
 import ./sizes { Millimeters, widest_tire }
@@ -18,7 +19,8 @@ pub type Token =
   | dash
   | slash
   | separator
-  | other  // No marking has one of these, so its phrase will be refused.
+  | code(Code)  // Only a sidewall has these.
+  | other       // No marking has one of these, so its phrase will be refused.
 
 pub fn Token.as_millimeters(self) -> Millimeters? {
   claim every value: Millimeters {
@@ -237,6 +239,7 @@ spec fn Token.may_be_spelled(self, piece: [u8]) -> Bool {
     :dash => piece == "-" or piece == "–"
     :slash => piece == "/"
     :separator => piece is [';' | ',' | '(' | ')' | '\n']
+    :code(_) => false
     :other => true
   }
 }
@@ -286,7 +289,7 @@ pub table symbol(char: Char) -> Token {
   else                             => :other
 }
 
-// A space or a separator, which sets off a word or a pressure on a sidewall.
+// A space or a separator, which sets off a word, a pressure or a code on a sidewall.
 pub fn is_boundary(char: Char) -> Bool { char.is_space() or symbol(char) is :separator }
 
 fn eat_inch_mark(edit scanner: Scanner) -> Bool {

@@ -2,12 +2,13 @@
 
 import scan { Scanner }
 import unicode
+import ./codes { Code }
 import ./inches { digits, is_gap }
 import ./markings
 import ./phrases { Phrase, Token }
 import ./pressures { Unit }
 
-// The markings, and what was skipped, each in the order that they were typed.
+// The markings, rim codes included, and what was skipped, each in the order that they were typed.
 pub data Sidewall { markings: List<Phrase> = [], ignored: List<Text> = [] }
 
 pub fn read(text: Str) -> Sidewall {
@@ -22,6 +23,7 @@ pub fn read(text: Str) -> Sidewall {
           precedes_word: pieces.get(at + 1)?.kind == :word,
         )
       )
+      :code(code) => sidewall.markings.push(Phrase { text: piece.text, tokens: [:code(code)] })
       :word | :pressure => sidewall.ignored.push(piece.text)
       :divider => {}
     }
@@ -50,7 +52,7 @@ fn is_just_number(phrase: Phrase) -> Bool {
 }
 
 // Whatever isn't known to be something else is taken for markings, so it's read or refused.
-type Kind = markings | word | pressure | divider
+type Kind = markings | code(Code) | word | pressure | divider
 
 type Piece { kind: Kind, text: Text }
 
@@ -97,8 +99,9 @@ fn measure_piece(text: Str, previous: Kind?) -> (Kind, Size) {
 
   run = eat_run(edit scanner)
   if run.is_empty() { return (:markings, 1) }  // This is a separator.
-  if is_word(run) and not may_be_in_marking(run, previous == :markings, scanner.rest) {
-    return (:word, run.size)
+  if code_or_word(run) is some(kind)
+      and not may_be_in_marking(run, previous == :markings, scanner.rest) {
+    return (kind, run.size)
   }
 
   // Otherwise 26x1,75 psi would be a 26x1 and a pressure.
@@ -132,6 +135,11 @@ fn may_take_decimal_comma(run: Str) -> Bool {
   head.is_empty() or (1 <= run.size - head.size <= 2 and head.bytes is not [.., '/' | '.'])
 }
 
+fn code_or_word(run: Str) -> Kind? {
+  if Code.read(run) is some(code) { return :code(code) }
+  if is_word(run) { :word } else { none }
+}
+
 fn is_word(run: Str) -> Bool {
   // A byte that wasn't UTF-8 may have been a fraction.
   if run.chars.any(char => is_numeral(char) or char == '\u{fffd}') { return false }
@@ -151,12 +159,12 @@ fn is_never_skipped(letters: [Char]) -> Bool {
 // A digit, or a sign such as ⅜.
 fn is_numeral(char: Char) -> Bool { unicode.category(char) is :decimal_number | :other_number }
 
-// Whether this has a meaning where it stands, as ETRTO does, and the Cx of 700 Cx 28.
+// Whether this has a meaning where it stands, as ISO622 does, and the Cx of 700 Cx 28.
 fn may_be_in_marking(run: Str, follows_marking: Bool, after: Str) -> Bool {
-  // Any number will do in place of the marking.
-  tokens = tokens_of(if follows_marking { "1 {run}" } else { "{run}" })
+  // Any number will do in place of the marking, or of a 0 that may go on, as in ISO0,90.
+  lead = if follows_marking { "1 " } else { "" }
   var previous: Token = :separator
-  for token in tokens {
+  for token in tokens_of("{lead}{run}".replace("0", "1")) {
     if not may_follow(previous, token) { return false }
     previous = token
   }

@@ -98,3 +98,20 @@ test "a comma that can't be a decimal point sets off a pressure" {
   marking = each("37-622", "700x28C", "26 x 1 3/8", "26 x 1⅜", "26x1.75", "26 x 1,75", `26"`)
   expect sorted_out("{marking},65 psi") == "{marking} | [65 psi]"
 }
+
+test "a code is a marking, and divides others as a semicolon does" {
+  (before, after) = (each(" ", ";", ",", " (", "\n"), each(" ", ",", ")", "\r\n"))
+  code = each("EA3", "E.A.3.", "s6", "S-6", "K35", "MM1", "ISO-6")
+  expect sorted_out("Kenda;{code}{after}26") == "{code} | 26 | [Kenda]"
+  expect sorted_out("26 x 2{before}S-6{after}26 x 1 3/8") == "26 x 2 | S-6 | 26 x 1 3/8"
+}
+
+test "a marking that's shaped like a code is still that marking" {
+  text = each("ISO622", "28 mm-622", "700 mmx28", "28 ISO-622", "28 x ISO0,90")
+  expect read("Kenda {text}").markings == phrases.split(text)
+}
+
+test "a code that's mistyped or not set off is never skipped" {
+  text = each("EA 3", "E.A. 3", "S 6", "S - 6", "EA3/S-6", "C3", "K123456", "26 x 1 3/8EA3")
+  expect read("37-590; {text}").markings.any(phrase => markings.parse(phrase.tokens) is none)
+}

@@ -90,7 +90,7 @@ fn covers(marking: TubeMarking, tire: Entry) -> Bool {
     :metric(range) => range.widths.has(tire.size.width) and range.rims.has(tire.size.rim)
     :french(range) => covers_french(range, tire)
     :inch(range) => tire.inch_names.any(name => widths_covered(range, name) is :all)
-    :three_part(inch) => matching.can_mean(:inch(inch), tire)
+    :three_part(inch) => matching.inch_can_mean(inch, tire)
   }
 }
 
