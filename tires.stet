@@ -3,6 +3,7 @@
 // A panic would end the stock program.
 must not panic
 
+import ./src/codes { RimCode }
 import ./src/markings { Marking }
 import ./src/matching { all_agree, can_mean, possible_sizes }
 import ./src/phrases { Phrase }
@@ -40,13 +41,26 @@ export fn identify(table: SizeTable, typed: [u8]) -> Verdict fails BadMarking {
   judge(table, phrases.split(typed.utf8_lossy()))
 }
 
-// `ignored` has the words and pressures that were skipped, in order and as typed.
-pub data SidewallVerdict { verdict: Verdict, ignored: List<Text> }
+pub data SidewallVerdict {
+  verdict: Verdict,
+  look_for: List<RimCode>,  // If several rims remain, these codes would each settle it.
+  ignored: List<Text>,      // The words and pressures that were skipped, in order and as typed.
+}
 
 // Like `identify`, but for all that's printed on a tire, such as "Kenda 26 x 1 3/8 55 PSI".
 export fn identify_sidewall(table: SizeTable, typed: [u8]) -> SidewallVerdict fails BadMarking {
   sidewall = sidewalls.read(typed.utf8_lossy())
-  SidewallVerdict { verdict: judge(table, sidewall.markings), ignored: sidewall.ignored }
+  verdict = judge(table, sidewall.markings)
+  SidewallVerdict {
+    verdict,
+    look_for: codes_to_look_for(table, verdict),
+    ignored: sidewall.ignored,
+  }
+}
+
+fn codes_to_look_for(table: SizeTable, verdict: Verdict) -> List<RimCode> {
+  :undecided(choices) = verdict else return []
+  if choices.rims.size < 2 { [] } else { table.codes.telling_apart(choices.rims) }
 }
 
 // Whether the phrase is a marking that can mean the entry's size.

@@ -318,3 +318,59 @@ test "only a sidewall has words and codes" {
   expect identify(example_table(), "Kenda 700x28C") fails :unreadable(_)
   expect tube_markings.parse_all("Kenda 700x28-32C") is none
 }
+
+fn codes_for(table: SizeTable, typed: Str) -> Text {
+  identify_sidewall(table, typed).look_for.map(each => "{each.code} ({each.rim})").join(", ")
+}
+
+test "there are only codes to look for while several rims remain" {
+  table = example_table()
+  expect codes_for(table, "Kenda 26 x 1 3/8 55 PSI") == "EA3 (590), EA1 (597), S-6 (597)"
+  expect codes_for(table, each("EA3", "37-590", "37-590 S-6", "S-7", "28 x 1 3/8")) == ""
+}
+
+test "a code that two of the rims share isn't one to look for" {
+  table =
+    SizeTable.read("size,markings,codes\n37-590,26 x 1 3/8,EA3; Z9; e.a.3\n37-597,26 x 1 3/8,z-9")
+  expect codes_for(table, each("26 x 1 3/8", "26 x 1 3/8 Z9")) == "EA3 (590)"
+}
+
+// A row from few enough sizes and codes that rows often share them.
+type CodeRow { is_wide: Bool, rim: SmallRim, codes: List<(CodeDigit, Bool)> }
+type SmallRim = Int where 590 <= it <= 593
+type CodeDigit = Int where 1 <= it <= 5
+
+fn CodeRow.size(self) -> TireSize {
+  TireSize { width: if @is_wide { 37 } else { 32 }, rim: @rim }
+}
+
+fn CodeRow.spellings(self) -> List<Text> {
+  @codes.map(((digit, is_dashed)) => if is_dashed { "z-{digit}" } else { "Z{digit}" })
+}
+
+fn table_of(rows: [CodeRow]) -> SizeTable {
+  lines = rows.map(row => "{spell([row.size()])},,{row.spellings().join(";")}")
+  SizeTable.read("size,markings,codes\n" + lines.join("\n"))
+}
+
+fn is_listed(rows: [CodeRow], digit: Int, rim: Int) -> Bool {
+  rows.any(row => row.rim == rim and row.codes.any(code => code.0 == digit))
+}
+
+test "the codes to look for go by rim and then by row, once each and as first spelled" (
+  more: List<CodeRow>,
+) {
+  rows = more + [592, 590].map(rim => CodeRow { is_wide: true, rim, codes: [] })
+  rims = [590, 591, 592, 593].filter(rim => rows.any(row => row.is_wide and row.rim == rim))
+  spellings = rows.flat_map(row => row.spellings())
+  var expected = List<Text>()
+  for rim in rims {
+    for (digit, _) in rows.filter(row => row.rim == rim).flat_map(row => row.codes) {
+      if rims.any(other => other != rim and is_listed(rows, digit, other)) { continue }
+      first = spellings.first_where(each => each.ends_with("{digit}")) else panic("it's in a row")
+      expected.push_unique("{first} ({rim})")
+    }
+  }
+
+  expect codes_for(table_of(rows), "37-?") == expected.join(", ")
+}

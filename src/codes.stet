@@ -35,3 +35,18 @@ pub fn CodeIndex.new(listings: [Listing]) -> CodeIndex {
 }
 
 pub fn CodeIndex.has(self, code: Code, rim: Millimeters) -> Bool { @rims.has((code, rim)) }
+
+// A code that would settle which rim a tire fits, as it's first spelled in the table.
+pub data RimCode { code: Text, rim: Millimeters }
+
+// Returns the codes that belong to exactly one of the rims, by rim and then in the table's order.
+pub fn CodeIndex.telling_apart(self, rims: [Millimeters]) -> List<RimCode> {
+  var found = List<RimCode>()
+  for (code, rim) in @rims {
+    if rims.has(rim) and rims.count(each => @has(code, each)) == 1 {
+      found.push(RimCode { code: @spellings[code], rim })
+    }
+  }
+
+  found.sorted_by(each => each.rim)
+}
