@@ -19,10 +19,17 @@ compile every_label
 
 compile stock
 
-# In the session, a line that begins with ">" is typed, and the others are the answers.
-sed -n 's/^> *//p' hosts/c/session.txt > "$work/typed"
-"$work/stock" examples/sizes.csv examples/tubes.txt < "$work/typed" > "$work/answers"
-grep -v '^>' hosts/c/session.txt | diff -u - "$work/answers"
+# In a session, a line that begins with ">" is typed, and the others are the answers.
+replay() {
+  session=$1
+  shift
+  sed -n 's/^> *//p' "$session" > "$work/typed"
+  "$work/stock" "$@" examples/sizes.csv examples/tubes.txt < "$work/typed" > "$work/answers"
+  grep -v '^>' "$session" | diff -u - "$work/answers"
+}
+
+replay hosts/c/session.txt
+replay hosts/c/sidewall_session.txt --sidewall
 
 # A tube that can't be read is shown with its line.
 printf '700x28C\nthe blue box' > "$work/tubes.txt"
@@ -41,6 +48,20 @@ yes '700x28C' | head -n 100000 > "$work/tubes.txt"
 tr '\n' ' ' < "$work/tubes.txt" > "$work/typed"
 "$work/stock" examples/sizes.csv "$work/tubes.txt" < "$work/typed" > "$work/answers"
 test "$(grep -c '^  suitable tube' "$work/answers")" = 100000
+
+# One sidewall with 100,000 each of words, markings, codes and pressures.
+yes 'Kenda 26 x 1 3/8 EA3 55 psi' | head -n 100000 | tr '\n' ' ' > "$work/typed"
+"$work/stock" --sidewall examples/sizes.csv examples/tubes.txt < "$work/typed" > "$work/answers"
+grep -qx '  label: ETRTO 37-590' "$work/answers"
+test "$(grep -o 'Kenda; 55 psi' "$work/answers" | wc -l)" -eq 100000
+
+# A table with 100,000 codes to look for.
+{
+  printf 'size,markings,codes\n37-597,26 x 1 3/8,\n'
+  seq -f '37-590,26 x 1 3/8,K%05g' 0 99999
+} > "$work/codes.csv"
+echo '26 x 1 3/8' | "$work/stock" --sidewall "$work/codes.csv" examples/tubes.txt > "$work/answers"
+test "$(grep -o ' (590)' "$work/answers" | wc -l)" -eq 100000
 
 # One tube with 100,000 diameters and as many widths.
 {

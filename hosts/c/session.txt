@@ -43,3 +43,5 @@ Fits a 630 mm rim.
   suitable tube 3: 28/47-622/635
 >
 Type a marking, such as 700x28C.
+> Schwalbe Marathon 37-622 (28 x 1.40 - 700x35C) Max. 6,0 bar/85 psi
+"Schwalbe Marathon" isn't a tire marking.

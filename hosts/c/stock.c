@@ -1,11 +1,13 @@
 // A small stand-in for the workshop's stock program. It reads one tire's markings from each line
-// of standard input, and prints its label and tubes, or why it has no label.
+// of standard input, and prints its label and tubes, or why it has no label. With --sidewall, a
+// line may also have the tire's words, pressures and rim codes.
 
 #define _POSIX_C_SOURCE 200809L
 
 #include "tires.h"
 
 #include <inttypes.h>
+#include <stdbool.h>
 #include <stdio.h>
 #include <stdlib.h>
 #include <string.h>
@@ -140,6 +142,38 @@ static void print_refusal(tires_BadMarking refusal) {
   }
 }
 
+static void print_verdict(tires_Verdict verdict, const tires_SizeTable *table,
+                          tires_BytesSlice stock) {
+  switch (verdict.kind) {
+  case tires_Verdict_identified:
+    print_identified(verdict.identified, table, stock);
+    break;
+  case tires_Verdict_undecided:
+    print_undecided(verdict.undecided);
+    break;
+  case tires_Verdict_conflicting:
+    print_conflict(verdict.conflicting);
+    break;
+  }
+}
+
+static void print_codes(tires_RimCodeList codes) {
+  for (size_t i = 0; i < codes.size; i++) {
+    print_text(stdout, i ? ", " : "  look for: ", codes.data[i].code, "");
+    printf(" (%" PRId64 ")", codes.data[i].rim);
+  }
+
+  if (codes.size > 0) putchar('\n');
+}
+
+static void print_ignored(tires_TextList ignored) {
+  for (size_t i = 0; i < ignored.size; i++) {
+    print_text(stdout, i ? "; " : "  ignored: ", ignored.data[i], "");
+  }
+
+  if (ignored.size > 0) putchar('\n');
+}
+
 static void report_tire(tires_Bytes typed, const tires_SizeTable *table, tires_BytesSlice stock) {
   tires_VerdictOrBadMarking verdict = tires_identify(table, typed);
   if (verdict.kind == tires_VerdictOrBadMarking_failed) {
@@ -148,35 +182,46 @@ static void report_tire(tires_Bytes typed, const tires_SizeTable *table, tires_B
     return;
   }
 
-  switch (verdict.ok.kind) {
-  case tires_Verdict_identified:
-    print_identified(verdict.ok.identified, table, stock);
-    break;
-  case tires_Verdict_undecided:
-    print_undecided(verdict.ok.undecided);
-    break;
-  case tires_Verdict_conflicting:
-    print_conflict(verdict.ok.conflicting);
-    break;
-  }
-
+  print_verdict(verdict.ok, table, stock);
   tires_drop_Verdict(&verdict.ok);
 }
 
+static void report_sidewall(tires_Bytes typed, const tires_SizeTable *table,
+                            tires_BytesSlice stock) {
+  tires_SidewallVerdictOrBadMarking answer = tires_identify_sidewall(table, typed);
+  if (answer.kind == tires_SidewallVerdictOrBadMarking_failed) {
+    print_refusal(answer.failed);
+    tires_drop_BadMarking(&answer.failed);
+    return;
+  }
+
+  print_verdict(answer.ok.verdict, table, stock);
+  print_codes(answer.ok.look_for);
+  print_ignored(answer.ok.ignored);
+  tires_drop_SidewallVerdict(&answer.ok);
+}
+
 int main(int argc, char **argv) {
-  if (argc != 3) {
-    fputs("usage: stock SIZES.csv TUBES.txt\n", stderr);
+  bool reads_sidewalls = argc > 1 && strcmp(argv[1], "--sidewall") == 0;
+  if (argc != (reads_sidewalls ? 4 : 3)) {
+    fputs("usage: stock [--sidewall] SIZES.csv TUBES.txt\n", stderr);
     return 2;
   }
 
-  tires_SizeTable table = load_table(argv[1]);
-  tires_Bytes tubes_file = read_file(argv[2]);
+  tires_SizeTable table = load_table(argv[argc - 2]);
+  tires_Bytes tubes_file = read_file(argv[argc - 1]);
   tires_BytesSlice stock = split_lines(tubes_file);
 
   char *line = NULL;
   size_t capacity = 0;
   for (ssize_t size; (size = getline(&line, &capacity, stdin)) >= 0;) {
-    report_tire((tires_Bytes){(const uint8_t *)line, (size_t)size}, &table, stock);
+    tires_Bytes typed = {(const uint8_t *)line, (size_t)size};
+    if (reads_sidewalls) {
+      report_sidewall(typed, &table, stock);
+    } else {
+      report_tire(typed, &table, stock);
+    }
+
     if (fflush(stdout) != 0) die("standard output");
   }
 
