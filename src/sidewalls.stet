@@ -161,10 +161,10 @@ fn is_numeral(char: Char) -> Bool { unicode.category(char) is :decimal_number | 
 
 // Whether this has a meaning where it stands, as ISO622 does, and the Cx of 700 Cx 28.
 fn may_be_in_marking(run: Str, follows_marking: Bool, after: Str) -> Bool {
-  // Any number will do in place of the marking, or of a 0 that may go on, as in ISO0,90.
+  // Any number will do in place of the marking.
   lead = if follows_marking { "1 " } else { "" }
   var previous: Token = :separator
-  for token in tokens_of("{lead}{run}".replace("0", "1")) {
+  for token in tokens_of("{lead}{run}") {
     if not may_follow(previous, token) { return false }
     previous = token
   }
@@ -189,4 +189,7 @@ fn may_begin_with_number(text: Str) -> Bool {
   not run.is_empty() and (tokens_of(run).first()?.is_value() else true)
 }
 
-fn tokens_of(text: Str) -> List<Token> { phrases.split(text).flat_map(phrase => phrase.tokens) }
+// Only the tokens' kinds are right. A 0 is read as a 1, since it may be the start of 0,90.
+fn tokens_of(run: Str) -> List<Token> {
+  phrases.split(run.replace("0", "1")).flat_map(phrase => phrase.tokens)
+}

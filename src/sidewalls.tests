@@ -71,7 +71,7 @@ test "a pressure divides markings as a semicolon does, and so does a slash after
 
 test "a spaced dash divides markings if a whole number and an x follow it" {
   (first, dash) = (each("28 x 1.40", "37-622", "700C", "622"), each(" - ", "\u{a0}–  "))
-  second = each("700x35C", "700 X 35C", "28×1.40", "28 * 1 3/8", "28 x ?")
+  second = each("700x35C", "700 X 35C", "28×1.40", "28 * 1 3/8", "28 x 0,90", "28 x ?")
   expect sorted_out("{first}{dash}{second}") == "{first} | {second}"
 }
 
@@ -88,6 +88,7 @@ test "a pressure never takes part of a marking and leaves the rest to be believe
     ("700C 200,5 psi", "700C 200! | 5 psi!"),
     ("26 x 1 3/8 bar", "26 x 1 3/8 bar!"),
     ("26 x 2 - 4 bar", "26 x! | [2 - 4 bar]"),
+    ("26 x 2 to 4 bar", "26 x! | [2 to 4 bar]"),
     ("28 - 622 kPa", "28 -! | [622 kPa]"),
     ("700C 28 to 622 kPa", "700C 28! | [to] | [622 kPa]"),
   )
@@ -114,4 +115,59 @@ test "a marking that's shaped like a code is still that marking" {
 test "a code that's mistyped or not set off is never skipped" {
   text = each("EA 3", "E.A. 3", "S 6", "S - 6", "EA3/S-6", "C3", "K123456", "26 x 1 3/8EA3")
   expect read("37-590; {text}").markings.any(phrase => markings.parse(phrase.tokens) is none)
+}
+
+const marking_parts: List<Text> = [
+  "28", "622", "1", "0,9", "3/8", "x", "C", "-", "/", "?", "mm", "ISO", ",", " ", " - ",
+]
+
+const other_parts: List<Text> = ["Kenda", "to", "S6", "psi", "bar", ".", ";", "(", "\n", "⅜", "\""]
+
+// Calls `check` with every text that's made of `start` and up to `count` more parts.
+fn for_each_text(start: Str, parts: [Text], count: Int, check: fn(Str)) {
+  for length in 0..=count {
+    for choice in 0..parts.size.pow(length) {
+      var text = "{start}"
+      for at in 0..length { text.add(parts[choice / parts.size.pow(at) % parts.size]) }
+      check(text)
+    }
+  }
+}
+
+// The words beside the text keep `cut` from taking its shortcut.
+test "markings that need no sidewall are read the same between words" {
+  start = each("", "28 ", "700 ", "700C ", "28 x ", "700 x 28 ", "? ")
+  for_each_text(start, marking_parts, 4, text => {
+    found = phrases.split(text)
+    if found.all(phrase => markings.parse(phrase.tokens) is not none) {
+      expect read("Kenda; {text}; 55 psi")
+        == Sidewall { markings: found, ignored: ["Kenda", "55 psi"] }
+    }
+  })
+}
+
+test "words and pressures at either end of any line change nothing else" (choices: List<u8>) {
+  parts = marking_parts + other_parts + [" ", " ", " ", "26 x 1 3/8", "55 psi"]
+  text = choices.map(choice => parts[Int(choice) % parts.size]).join("")
+  alone = read(text)
+  for skipped in ["Kenda", "to", "CX", "35 psi", "2-4 bar"] {
+    expect read("{skipped};{text}") == Sidewall { ..alone, ignored: ["{skipped}"] + alone.ignored }
+    expect read("{text};{skipped}") == Sidewall { ..alone, ignored: alone.ignored + ["{skipped}"] }
+  }
+}
+
+test "no marking or code is skipped or cut short, whatever is on either side of it" {
+  sizes: List<Text> = ["37-622", "28 - 622", "700 x 28 C", "700 Cx 28", "700 x 28 mm", "650 B"]
+  kept = sizes + [`26"`, "26 x 2", "26 x 1,75", "26 x 1 3/8", "26 x 1 ⅜", "E.A.3", "s-6"]
+  skipped: List<Text> = [
+    "Kenda", "to fit", "X-King", "CX Comp", "4 bar", "8bar", "35 to 55 psi", "240 - 380 kPa",
+  ]
+  (first, joint) = (each(kept + skipped), each(" ", "; ", ", ", " (", "\n"))
+  for middle in skipped + ["EA3"] {
+    for last in kept + skipped {
+      typed = [first, middle, last]
+      expect read(typed.join(joint)).markings.map(phrase => phrase.text)
+        == typed.filter(part => not skipped.has(part))
+    }
+  }
 }
