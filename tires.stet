@@ -49,6 +49,27 @@ pub data SidewallVerdict {
 
 // Like `identify`, but for all that's printed on a tire, such as "Kenda 26 x 1 3/8 55 PSI".
 export fn identify_sidewall(table: SizeTable, typed: [u8]) -> SidewallVerdict fails BadMarking {
+  spec found = sidewalls.read(typed.utf8_lossy())
+
+  // The answer is that of `judge` on the markings and codes alone.
+  claim if judge(table, found.markings) returns verdict {
+    succeeds and result.verdict == verdict and result.ignored == found.ignored
+  }
+
+  claim if judge(table, found.markings) fails refusal { fails refusal }
+
+  // Text that `identify` accepts gets the same verdict.
+  claim if identify(table, typed) returns verdict {
+    succeeds and result.verdict == verdict and result.ignored.is_empty()
+  }
+
+  // Whoever finds a code that they were told to look for is left with just the rim beside it.
+  claim if succeeds {
+    every hint in result.look_for {
+      result.verdict is :undecided(choices) and table.codes.settles(hint, choices.rims)
+    }
+  }
+
   sidewall = sidewalls.read(typed.utf8_lossy())
   verdict = judge(table, sidewall.markings)
   SidewallVerdict {
@@ -130,6 +151,17 @@ fn judge(table: SizeTable, typed: [Phrase]) -> Verdict fails BadMarking {
     every phrase in typed {
       if markings.parse(phrase.tokens) is some(:metric(printed)) and printed.rim is some(rim) {
         tire.size.rim == rim
+      }
+    }
+  }
+
+  // No size is offered on a rim that a typed code doesn't belong to.
+  claim if succeeds {
+    every phrase in typed {
+      every entry in table.entries {
+        if phrase.tokens is [:code(code)] and result.offers(entry.size) {
+          table.codes.has(code, entry.size.rim)
+        }
       }
     }
   }

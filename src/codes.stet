@@ -16,19 +16,36 @@ pub fn Code.read(spelling: Str) -> Code? {
 }
 
 // A code that the table lists under a rim.
-pub data Listing { code: Code, rim: Millimeters, spelling: Text }
+pub type Listing { pub readonly code: Code, pub readonly rim: Millimeters, spelling: Text }
+  claim Code.read(@spelling) == @code
+
+pub fn Listing.of(spelling: Str, rim: Millimeters) -> Listing? {
+  Listing { code: try Code.read(spelling), rim, spelling }
+}
 
 // The rims that each of a table's codes belongs to.
 pub type CodeIndex {
   pub readonly rims: Set<(Code, Millimeters)>,  // These are in the table's order.
   spellings: Map<Code, Text>,
 }
+  claim every pair in @rims { @spellings.has(pair.0) }
+  claim every code, spelling in @spellings { Code.read(spelling) == code }
+
+pub spec fn CodeIndex.is_index_of(self, listings: [Listing]) -> Bool {
+  every code: Code {
+    every rim: Millimeters {
+      @has(code, rim) == any listing in listings { listing.code == code and listing.rim == rim }
+    }
+  }
+}
 
 pub fn CodeIndex.new(listings: [Listing]) -> CodeIndex {
+  claim result.is_index_of(listings)
+
   var index = CodeIndex { rims: Set(), spellings: Map() }
   for listing in listings {
-    index.rims.add((listing.code, listing.rim))
     _ = index.spellings.get_or_insert(listing.code, listing.spelling)
+    index.rims.add((listing.code, listing.rim))
   }
 
   index
@@ -39,11 +56,20 @@ pub fn CodeIndex.has(self, code: Code, rim: Millimeters) -> Bool { @rims.has((co
 // A code that would settle which rim a tire fits, as it's first spelled in the table.
 pub data RimCode { code: Text, rim: Millimeters }
 
+// Whether the hint reads as a code that belongs to its own rim, and to none of the others.
+pub spec fn CodeIndex.settles(self, hint: RimCode, rims: [Millimeters]) -> Bool {
+  rims.has(hint.rim)
+    and Code.read(hint.code) is some(code)
+    and every rim in rims { @has(code, rim) == (rim == hint.rim) }
+}
+
 // Returns the codes that belong to exactly one of the rims, by rim and then in the table's order.
 pub fn CodeIndex.telling_apart(self, rims: [Millimeters]) -> List<RimCode> {
+  claim every hint in result { @settles(hint, rims) }
+
   var found = List<RimCode>()
   for (code, rim) in @rims {
-    if rims.has(rim) and rims.count(each => @has(code, each)) == 1 {
+    if rims.has(rim) and rims.all(other => other == rim or not @has(code, other)) {
       found.push(RimCode { code: @spellings[code], rim })
     }
   }

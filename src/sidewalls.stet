@@ -12,6 +12,9 @@ import ./pressures { Unit }
 pub data Sidewall { markings: List<Phrase> = [], ignored: List<Text> = [] }
 
 pub fn read(text: Str) -> Sidewall {
+  // Text that's all markings is read as it is anywhere else.
+  claim if is_all_markings(text) { result == Sidewall { markings: phrases.split(text) } }
+
   pieces = cut(text)
   var sidewall = Sidewall {}
   for at, piece in pieces {
@@ -56,11 +59,15 @@ type Kind = markings | code(Code) | word | pressure | divider
 
 type Piece { kind: Kind, text: Text }
 
+fn is_all_markings(text: Str) -> Bool {
+  phrases.split(text).all(phrase => markings.parse(phrase.tokens) is not none)
+}
+
 fn cut(text: Str) -> List<Piece> {
+  claim if is_all_markings(text) { result == [Piece { kind: :markings, text }] }
+
   // This is what makes sure that text which `identify` accepts is read the same way.
-  if phrases.split(text).all(phrase => markings.parse(phrase.tokens) is not none) {
-    return [Piece { kind: :markings, text }]
-  }
+  if is_all_markings(text) { return [Piece { kind: :markings, text }] }
 
   var pieces = List<Piece>(), rest = text, previous: Kind? = none
   while not rest.is_empty() {

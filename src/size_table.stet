@@ -2,7 +2,7 @@
 
 import csv
 import unicode
-import ./codes { Code, CodeIndex, Listing }
+import ./codes { CodeIndex, Listing }
 import ./inches { InchMeasure, Inches }
 import ./markings { French, Inch, Marking }
 import ./phrases { Letter, Phrase, Token }
@@ -42,6 +42,11 @@ export fn SizeTable.read(contents: [u8]) -> SizeTable fails BadTable {
     fails
   }
 
+  // Each code belongs to just the rims that it was read under.
+  claim if succeeds and read_rows(contents.utf8_lossy()) returns rows {
+    result.codes.is_index_of(rows.listings)
+  }
+
   // Bytes that aren't UTF-8 do no harm in a note, and are refused in a size or a marking.
   rows = read_rows(contents.utf8_lossy()) catch csv.ParseError(error) {
     fail BadTable { line: error.line, message: "{error.kind.message()}" }
@@ -78,6 +83,7 @@ type Rows { entries: List<Entry> = [], listings: List<Listing> = [] }
 
 fn join_rows(rows: Rows) -> SizeTable {
   claim say_the_same(result.entries, rows.entries)
+  claim result.codes.is_index_of(rows.listings)
 
   var table = SizeTable { entries: [], codes: CodeIndex.new(rows.listings) }
   for at, row in rows.entries {
@@ -192,9 +198,9 @@ fn read_codes(cell: Str, rim: Millimeters, line: Size) -> List<Listing> {
   for part in cell.split(';') {
     spelling = unicode.trim(part)
     if spelling.is_empty() { continue }
-    code = Code.read(spelling)
+    listing = Listing.of(spelling, rim)
       else fail BadTable { line, message: "\"{spelling}\" isn't a rim code such as EA3" }
-    listings.push(Listing { code, rim, spelling })
+    listings.push(listing)
   }
 
   listings

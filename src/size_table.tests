@@ -1,3 +1,5 @@
+import ./codes { Code }
+
 fn refusal(contents: [u8]) -> Text {
   _ = SizeTable.read(contents) catch error { return "{error.line}: {error.message}" }
   "accepted"
