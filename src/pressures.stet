@@ -3,6 +3,7 @@
 import scan { Scanner }
 import ./inches { digits, is_gap }
 import ./phrases
+import ./scanning { eaten, follows }
 
 // The limits keep a size, such as the 28-622 of "28-622 PSI", from being skipped as a pressure.
 pub table Unit | low: Int | high: Int {
@@ -11,13 +12,22 @@ pub table Unit | low: Int | high: Int {
   kpa          | 100      | 1500
 }
 
+pub spec fn ends_with_unit(text: [u8]) -> Bool {
+  unit = text.last_items(3)
+  unit.equals_no_case_ascii("psi")
+    or unit.equals_no_case_ascii("bar")
+    or unit.equals_no_case_ascii("kpa")
+}
+
 // Returns the pressure that the text begins with, if a space, separator or slash sets it off.
 pub fn leading(text: Str) -> Str? {
+  claim if result is some(pressure) { text.starts_with(pressure) and ends_with_unit(pressure) }
+
   var scanner = scan.new(text)
   first = try eat_number(edit scanner)
   second = if eat_joint(edit scanner) { try eat_number(edit scanner) } else { first }
-  name = scanner.eat_chars_while(char => char != '/' and not phrases.is_boundary(char))
-  unit = try Unit.from_name(name.lower_ascii())
+  unit = try eat_unit(edit scanner)
+  if scanner.peek() is some(next) and next != '/' and not phrases.is_boundary(next) { return none }
   if unit.allows(first) and unit.allows(second) { text.first_bytes(scanner.offset()) } else { none }
 }
 
@@ -30,6 +40,8 @@ fn Unit.allows(self, number: Number) -> Bool {
 
 // Consumes a whole or decimal number, and any spaces after it.
 fn eat_number(edit scanner: Scanner) -> Number? {
+  claim follows(scanner, old scanner)
+
   whole = try scanner.eat_while(digits).to_int()
   var has_fraction = false
   if scanner.eat(".") or scanner.eat(",") {
@@ -42,7 +54,18 @@ fn eat_number(edit scanner: Scanner) -> Number? {
   Number { whole, has_fraction }
 }
 
+fn eat_unit(edit scanner: Scanner) -> Unit? {
+  claim follows(scanner, old scanner)
+  claim if result is not none { ends_with_unit(eaten(scanner, old scanner)) }
+
+  if phrases.eat_any(edit scanner, ["psi"]) { return :psi }
+  if phrases.eat_any(edit scanner, ["bar"]) { return :bar }
+  if phrases.eat_any(edit scanner, ["kpa"]) { :kpa } else { none }
+}
+
 fn eat_joint(edit scanner: Scanner) -> Bool {
+  claim follows(scanner, old scanner)
+
   if not phrases.eat_any(edit scanner, ["-", "–", "to"]) { return false }
   _ = scanner.eat_chars_while(is_gap)
   true

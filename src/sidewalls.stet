@@ -15,9 +15,14 @@ pub fn read(text: Str) -> Sidewall {
   // Text that's all markings is read as it is anywhere else.
   claim if is_all_markings(text) { result == Sidewall { markings: phrases.split(text) } }
 
+  // Each marking and code is kept whole, unless the sidewall is going to be refused.
+  claim every piece in cut(text) { result.accounts_for(piece) }
+
   pieces = cut(text)
   var sidewall = Sidewall {}
   for at, piece in pieces {
+    invariant every done in pieces[..at] { sidewall.accounts_for(done) }
+
     match piece.kind {
       :markings => sidewall.markings.append(
         read_markings(
@@ -35,8 +40,24 @@ pub fn read(text: Str) -> Sidewall {
   sidewall
 }
 
+spec fn Sidewall.accounts_for(self, piece: Piece) -> Bool {
+  match piece.kind {
+    :markings => keeps_or_refuses(@markings, piece.text)
+    :code(code) => any phrase in @markings { phrase.tokens == [:code(code)] }
+    :word | :pressure => @ignored.has(piece.text)
+    :divider => true
+  }
+}
+
+spec fn keeps_or_refuses(found: [Phrase], text: Str) -> Bool {
+  (every phrase in phrases.split(text) { found.has(phrase) })
+    or any phrase in found { phrase.tokens.has(:other) }
+}
+
 // A number that stands beside a word, as in "max 35" or "Sprint 28", is made unreadable.
 fn read_markings(text: Str, follows_word: Bool, precedes_word: Bool) -> List<Phrase> {
+  claim keeps_or_refuses(result, text)
+
   bare = unicode.trim_where(text, is_gap)
   var found = phrases.split(text)
   if follows_word and edit found.first() is some(first) {
@@ -59,22 +80,40 @@ type Kind = markings | code(Code) | word | pressure | divider
 
 type Piece { kind: Kind, text: Text }
 
+// Whether a piece of this kind may have this text. No marking or code can pass for what's skipped.
+spec fn Kind.may_be_spelled(self, text: Str) -> Bool {
+  match self {
+    :markings => true
+    :code(code) => Code.read(text) == code
+    :word => every char in text.chars { char is not '0'..='9' }
+    :pressure => pressures.ends_with_unit(text)
+    :divider => text == "/" or text == "-" or text == "–"
+  }
+}
+
 fn is_all_markings(text: Str) -> Bool {
   phrases.split(text).all(phrase => markings.parse(phrase.tokens) is not none)
 }
 
 fn cut(text: Str) -> List<Piece> {
   claim if is_all_markings(text) { result == [Piece { kind: :markings, text }] }
+  claim result.flat_map(piece => piece.text.bytes) == text.bytes
+  claim every piece in result { piece.kind.may_be_spelled(piece.text) }
+  claim terminates
 
   // This is what makes sure that text which `identify` accepts is read the same way.
   if is_all_markings(text) { return [Piece { kind: :markings, text }] }
 
-  var pieces = List<Piece>(), rest = text, previous: Kind? = none
+  var pieces = List<Piece>(), rest = text, previous: Kind? = none, follows_space = false
   while not rest.is_empty() {
-    (kind, size) = measure_piece(rest, previous)
-    typed = rest.first_bytes(size)
+    invariant pieces.flat_map(piece => piece.text.bytes) + rest.bytes == text.bytes
+    invariant every piece in pieces { piece.kind.may_be_spelled(piece.text) }
+    decreases rest.size
+
+    (kind, typed) = first_piece(rest, previous, follows_space)
     rest = rest[typed.size..]
-    if not typed.chars.all(is_gap) {
+    follows_space = typed.chars.all(is_gap)
+    if not follows_space {
       previous = if typed.chars.all(phrases.is_boundary) { none } else { kind }
     }
 
@@ -88,27 +127,29 @@ fn cut(text: Str) -> List<Piece> {
   pieces
 }
 
-// Returns the kind and size of what the text begins with. `previous` is the kind of what came
-// before, apart from spaces, or none after a separator.
-fn measure_piece(text: Str, previous: Kind?) -> (Kind, Size) {
-  if previous == :pressure and text.starts_with("/") { return (:divider, 1) }
-  if pressures.leading(text) is some(pressure) { return (:pressure, pressure.size) }
+// Returns what the text begins with, and its kind. `previous` is the kind of what came before,
+// apart from spaces, or none after a separator.
+fn first_piece(text: Str, previous: Kind?, follows_space: Bool) -> (Kind, Str) {
+  claim text.starts_with(result.1) and text.is_boundary(result.1.size)
+  claim text.is_empty() or not result.1.is_empty()
+  claim result.0.may_be_spelled(result.1)
+
+  if previous == :pressure and text.starts_with("/") { return (:divider, "/") }
+  if pressures.leading(text) is some(pressure) { return (:pressure, pressure) }
 
   var scanner = scan.new(text)
-  if not scanner.eat_chars_while(is_gap).is_empty() {
-    gap = scanner.offset()
-    if phrases.eat_any(edit scanner, ["-", "–"]) and is_after_dividing_dash(scanner.rest) {
-      return (:divider, scanner.offset())
-    }
-
-    return (:markings, gap)
-  }
+  gap = scanner.eat_chars_while(is_gap)
+  if not gap.is_empty() { return (:markings, gap) }
 
   run = eat_run(edit scanner)
-  if run.is_empty() { return (:markings, 1) }  // This is a separator.
+  if follows_space and (run == "-" or run == "–") and is_after_dividing_dash(scanner.rest) {
+    return (:divider, run)
+  }
+
+  if run.is_empty() { return (:markings, text.first_chars(1)) }  // This is a separator.
   if code_or_word(run) is some(kind)
       and not may_be_in_marking(run, previous == :markings, scanner.rest) {
-    return (kind, run.size)
+    return (kind, run)
   }
 
   // Otherwise 26x1,75 psi would be a 26x1 and a pressure.
@@ -117,7 +158,7 @@ fn measure_piece(text: Str, previous: Kind?) -> (Kind, Size) {
     _ = eat_run(edit scanner)
   }
 
-  (:markings, scanner.offset())
+  (:markings, scanner.text_since(0))
 }
 
 // Consumes everything up to the next space or separator.
@@ -151,20 +192,20 @@ fn is_word(run: Str) -> Bool {
   // A byte that wasn't UTF-8 may have been a fraction.
   if run.chars.any(char => is_numeral(char) or char == '\u{fffd}') { return false }
 
-  chars = run.lower_ascii().char_list()
-  chars.count(unicode.is_letter) >= 2
-    and not chars.split_where(char => not unicode.is_letter(char)).any(is_never_skipped)
+  parts = unicode.split_where(run, char => not unicode.is_letter(char))
+  run.char_list().count(unicode.is_letter) >= 2
+    and not parts.any(part => is_never_skipped(part.lower_ascii()))
 }
 
 // A tubular needs another kind of rim, and a unit belongs to a number.
-fn is_never_skipped(letters: [Char]) -> Bool {
-  var name = ""
-  for letter in letters { name.push_char(letter) }
+fn is_never_skipped(name: Str) -> Bool {
   name == "tubular" or name == "mm" or Unit.from_name(name) is not none
 }
 
 // A digit, or a sign such as ⅜.
-fn is_numeral(char: Char) -> Bool { unicode.category(char) is :decimal_number | :other_number }
+fn is_numeral(char: Char) -> Bool {
+  char.is_digit() or unicode.category(char) is :decimal_number | :other_number
+}
 
 // Whether this has a meaning where it stands, as ISO622 does, and the Cx of 700 Cx 28.
 fn may_be_in_marking(run: Str, follows_marking: Bool, after: Str) -> Bool {
