@@ -13,6 +13,7 @@ test phrase_texts {
   "47-559,26 x 1,75"              => ["47-559", "26 x 1,75"]
   "26 x 2, 50-559 26 x 1, 650C"   => ["26 x 2", "50-559", "26 x 1", "650C"]
   `26 x 2, 27.5"`                 => ["26 x 2", `27.5"`]
+  "28 x 1, 50 x 1,75"             => ["28 x 1", "50 x 1,75"]
   "26 x 1; 571"                   => ["26 x 1", "571"]
   "47-305/16 x 1.75"              => ["47-305", "16 x 1.75"]
   "700x25/32C 25/32-622/630"      => ["700x25/32C", "25/32-622/630"]

@@ -91,6 +91,10 @@ test "a French name's diameter is at least 90 mm" {
   expect refusal("size,markings\n28-622,90x28C") == "accepted"
 }
 
+test "a diameter that has lost its point still loads if it's large enough" {
+  expect refusal("size,markings\n50-584,275 x 2") == "accepted"
+}
+
 fn rims_with(table: SizeTable, spelling: Str) -> List<Int> {
   code = Code.read(spelling) else panic("each case is a code")
   [590, 597, 622].filter(rim => table.codes.has(code, rim))
