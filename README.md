@@ -18,6 +18,14 @@ Each line is one tire, and this prints:
       suitable tube 7: 26 x 1 1/4-1 3/8; 32/37-590/597
       doubtful tube 6: 26 x 1 3/8
 
+With `--sidewall` as its first argument, it reads [a whole sidewall](#a-whole-sidewall). Then `Kenda 26 x 1 3/8 55 PSI` prints:
+
+    Undecided. Look for another marking.
+      possible sizes: 37-597 or 37-590
+      possible rims: 590 or 597 mm
+      look for: EA3 (590), EA1 (597), S-6 (597)
+      ignored: Kenda; 55 PSI
+
 ## Call it from C
 
 Include `tires.h`, and start from [hosts/c/stock.c](hosts/c/stock.c).
@@ -26,6 +34,7 @@ Include `tires.h`, and start from [hosts/c/stock.c](hosts/c/stock.c).
 |-|-|
 | `tires_SizeTable_read(csv)` | A table, or the line that's wrong and why |
 | `tires_identify(&table, typed)` | `identified` with a size and a label, `undecided` with the possible sizes and rims, or `conflicting` with what each marking means. It fails if there's no marking, or one is unreadable or not in the table |
+| `tires_identify_sidewall(&table, typed)` | The same verdicts and refusals for a whole sidewall. A verdict comes with the words and pressures that were `ignored`, and if several rims remain, the codes to `look_for` |
 | `tires_find_tubes(&table, &size, stock)` | The positions of the suitable, doubtful and unreadable tubes. A doubtful one may fit, but could be meant for another rim or width |
 | `tires_write_label(&size)` | A label such as `ETRTO 37-590`, for a tire 37 mm wide on a 590 mm rim |
 | `tires_read_label(label)` | The size on a label, or none |
@@ -42,7 +51,9 @@ Text is UTF-8 with a size, and has no zero byte after it. Free each result with 
 | Fractional | `26 x 1 3/8`, `26x1-3/8`, `26 x 1⅜`, `28 x 1 5/8 x 1 3/8` | `26 x 1 3/8`, `27 x 1-1 1/4` |
 | Partly worn | `26`, `26"`, `650A`, `28mm`, `?-590`, `37-?`, `? x 1 3/8` | Not accepted |
 
-Put `;` between markings, though a space will do between full ones. A lone `28` may be inches or millimeters, so type `28"` or `28mm` if you can tell. Leave out brands, pressures and valves.
+Put `;` between markings, though a space will do between full ones. A lone `28` may be inches or millimeters, so type `28"` or `28mm` if you can tell. Leave out a tube's valve, and leave out brands and pressures unless it's a whole sidewall.
+
+**A comma divides markings if `x` follows the next number.** So `28 x 1, 50 x 1,75` is a 28 x 1 and a 50 x 1,75, even if `1,50` was meant. Put no space after a decimal comma.
 
 A tube's French marking has to end with its letter if it has more than two widths, or if an earlier width has the letter after it. So `700x18-25C/60mm`, with its valve's length, is unreadable, and so is `700x25/28/32`. **A valve can't be told from a range in `700C x 25/48mm`,** which is read as every width from 25 to 48, since there's no limit on how far a tube stretches.
 
@@ -50,17 +61,32 @@ On a tube, two decimal widths with an `x` between them, the smaller first, are a
 
 A metric tube covers the rims between its ends, so `47-559/622` includes 571. An inch tube only covers the diameters that are printed, so `26-29 x 2.1` leaves out 27.5.
 
+## A whole sidewall
+
+A sidewall may also have these, set off by spaces, line breaks, `;`, `,` or parentheses. Each divides markings as `;` does. So does a slash after a pressure, and a dash with a space on each side before a whole number and `x`, as in `28 x 1.40 - 700x35C`.
+
+| Kind | Such as | What it is | What happens |
+|-|-|-|-|
+| Rim code | `EA3`, `e.a.3`, `S-6` | Two to six letters and digits, with at least one digit, beginning with a letter other than A to D or X. Case, dots and dashes don't count | It means every size on its rims. It's refused if the table lacks it |
+| Pressure | `6,0 bar`, `35 to 55psi`, `240-380 kPa` | One or two numbers and a unit. Each is at most 200 psi, at most 15 bar, or from 100 to 1500 kPa | It's skipped |
+| Word | `Kenda`, `Max.` | Two or more letters and no digit, unless it's a unit or part of a marking | It's skipped |
+
+`tubular` is unreadable, since that tire needs another kind of rim. So is a unit without its numbers, and a number beside a word, as in `max 35` or `Sprint 28`. If that number is a size, type `Kenda; 26`.
+
+- **Leave out a tread's number, such as `K35`.** It can't be told from a rim code, so it refuses the line.
+- **A pressure that's typed alone with no unit is still taken for a size.** `26 x 1 3/8; 35` is labeled 37-590, since that's also sold as 650x35A.
+
 ## The size table
 
-It's a CSV file with a metric size on each row, and the inch and French markings that it's sold under:
+It's a CSV file with a metric size on each row, and the inch and French markings that it's sold under. The column `codes` is optional, and has the codes of the row's rim, with `;` between them:
 
-    size,markings
-    37-590,26 x 1 3/8; 650x35A
-    37-597,26 x 1 3/8
+    size,markings,codes
+    37-590,26 x 1 3/8; 650x35A,EA3
+    37-597,26 x 1 3/8,S-6
 
-Quote a cell that has a comma in it, such as `"26 x 1,75"`, or the rest of it can slip into another column and be ignored. A French name whose diameter is under 90 mm refuses the table, which catches a lost point such as `26 x 20` for `26 x 2.0`.
+Quote a cell that has a comma in it, such as `"26 x 1,75"`, or the rest of it can slip into another column and be ignored. A French name whose diameter is under 90 mm refuses the table, which catches a lost point such as `26 x 20` for `26 x 2.0`. **It doesn't catch `275 x 2` for `27.5 x 2`,** which loads as a French name and leaves that size without its inch name.
 
-**List a marking under every size that it can mean,** even one that you never stock. Without the second row, every 26 x 1 3/8 would be labeled 37-590. [examples/sizes.csv](examples/sizes.csv) is a sample, which hasn't been checked against a maker's chart.
+**List a marking under every size that it can mean,** even one that you never stock. Without the second row, every 26 x 1 3/8 would be labeled 37-590. **List a code under every rim that it can mean,** too, or it will rule out the others. One row of each rim is enough. [examples/sizes.csv](examples/sizes.csv) is a sample, which hasn't been checked against a maker's chart.
 
 ## What's proved, and what's tested
 
@@ -69,7 +95,7 @@ These are proved, for any table and any text.
 **Labels**
 - A label reads back as the same size.
 
-**Typed text**
+**Typed text** (on a sidewall, this goes for what's left between the words, pressures, codes and dividers)
 - All of it goes into the markings, apart from spaces, ETRTO and ISO with or without a colon, and a `;`, `,`, parenthesis, slash or line break outside a marking. A tire's marking keeps each of its numbers and letters, or else is refused.
 - Whole numbers and the letters A to D are read as what they spell. On a tire or a tube, an inch width is whole if it's all digits, decimal if it has only a point or comma besides, and otherwise fractional.
 
@@ -79,6 +105,12 @@ These are proved, for any table and any text.
 - The sizes that are offered are exactly those in the table on which every marking agrees. A rim is declared exactly when there's one of them, and it's never another rim than a marking such as `37-590` gives.
 - An undecided verdict has each of its sizes' rims once, from the smallest up. A conflict has every marking, in order, with just the sizes that it can mean.
 - Text is refused exactly when it has no marking, or one that's unreadable or matches no size. The refusal names the first unreadable one, or else the first that matches none.
+
+**Sidewalls**
+- Text that `tires_identify` accepts gets the same verdict, with nothing ignored.
+- Unless it's refused, all of the text is kept as markings or codes, or listed as ignored, apart from a slash or dash that divides markings. What's skipped as a word has no digit from 0 to 9, and what's skipped as a pressure ends with a unit.
+- The rules for tires, above, hold for the markings and codes that are found. A code matches exactly the sizes on its rims, so no size is offered against one.
+- Only an undecided verdict has codes to look for. Each belongs to the rim beside it, which is a possible one, and to no other possible rim.
 
 **Tubes** (the rules are in [src/tube_rules.stet](src/tube_rules.stet))
 - A tube with metric markings is suitable exactly when one of them includes the tire's width and rim, and is never doubtful.
@@ -92,6 +124,7 @@ These are proved, for any table and any text.
 **The table**
 - As many rows are read as the file has after its header. Every marking on a row becomes a name of its size, and joining rows neither loses nor adds a size or a name.
 - No French name in a table that loads has a diameter under 90 mm.
+- Each code that's read belongs to just the rims that it was read under.
 
 **Crashes**
 - No table or typed text makes the library panic, short of running out of memory.
@@ -101,8 +134,10 @@ These are only tested:
 - Where one marking ends and the next begins, and how it's spelled in a refusal or a conflict.
 - Which spellings are readable, what kind of marking each is, and which number is the width, the diameter or the end of a range. The proofs on tires and tubes start from that reading. So it's proved that losing a part of a marking loses no size, but apart from a bare number, it's only tested that what's left is read as the right part.
 - That a tube's French marking with more than two widths has to end with its letter, and that an `x` between two rising decimals gives the same range as a dash.
+- What counts as a word, a pressure or a code, and where each begins and ends. So it's only tested that none cuts a marking short, that `tubular` and a number beside a word are refused, and that adding words and pressures at either end of a line changes no verdict.
+- That no code to look for is left out, and the order and spelling of those codes and of what's ignored.
 - The value of a decimal or a fraction.
-- Finding a row's cells by their columns, reading its size, and when and how a table is refused.
+- Finding a row's cells by their columns, reading its size and its codes, and when and how a table is refused.
 - That sizes are listed in the table's order.
 - The C side, by `test/hosts.sh`, which also types the label of every possible size back in as a marking.
 

@@ -80,7 +80,7 @@ type Kind = markings | code(Code) | word | pressure | divider
 
 type Piece { kind: Kind, text: Text }
 
-// Whether a piece of this kind may have this text. No marking or code can pass for what's skipped.
+// What each kind of piece can stand for. The only digits that are skipped are a pressure's.
 spec fn Kind.may_be_spelled(self, text: Str) -> Bool {
   match self {
     :markings => true
