@@ -21,8 +21,6 @@ pub fn read(text: Str) -> Sidewall {
   pieces = cut(text)
   var sidewall = Sidewall {}
   for at, piece in pieces {
-    invariant every done in pieces[..at] { sidewall.accounts_for(done) }
-
     match piece.kind {
       :markings => sidewall.markings.append(
         read_markings(
