@@ -1,9 +1,8 @@
 # Notes
 
 ## Open questions
-- **Does `S-7` also mean 23-571 and 25-571?** The sidewall ticket's case 4 lists only 47-571 and 47-419. But its rule, like its case 2, has a code mean every size on its rims, and the sample has those two on the 571 mm rim as well. The program follows the rule, so that conflict lists all four.
-- **Should other names for a tubular be refused?** Only `tubular` is, so `Tubulars`, `sew-up` and `boyau` are skipped as words, and such a tire gets an ordinary label.
-- **Should a code such as `ISO26` refuse the table?** It has a code's shape, so it loads. But `identify` reads it as the number 26, so a sidewall does too (rule 10), and it can't be typed as a code.
+- **Should a hint cross between decimal and fractional widths?** The hint's ticket goes by distance and doesn't mention notation. That would point `26 x 1.375` to the rims of 26 x 1 3/8, and `20 x 1.80` to the 419 mm rim of 20 x 1 3/4 as well as to 47-406. Rule 1 outranks it, so a decimal and a fraction are never close.
+- **Should a whole width be close to the other two kinds?** Rule 1 doesn't cover it, so it goes by distance, as the ticket says. `27.5 x 2` gets the size of 27.5 x 2.00. But `26 x 2.05` gets 50-584, which is sold as 26 x 2, beside two sizes on the 559 mm rim.
 
 ## Rules that must always hold
 1. A decimal width is never taken for a fractional one, or the reverse: 26 x 1.75 isn't 26 x 1 3/4.
@@ -18,6 +17,8 @@
 10. Text that `identify` accepts gets the same verdict as a sidewall.
 11. Words and pressures never decide a size: adding skipped ones at either end of a line, set off by `;`, changes no verdict.
 12. No size is offered against a code or marking that was typed, and none of them is skipped or cut short.
+13. A hint of the closest sizes never changes a verdict or a refusal.
+14. A hint only has sizes that the table lists under the typed diameter.
 
 ## Other rules
 - One candidate is one size, width included. `700C` leaves several widths, so it declares no rim, though they're all on 622 mm.
@@ -44,8 +45,16 @@
 - A code's letters are A to Z. The `codes` cell may be empty, or have spaces around a code or a spare `;`.
 - A rim's codes to look for are in the order of that rim's rows. Each is spelled as it first is anywhere in the table.
 - A word's letters may be of any alphabet. A sign such as `⅜` counts as a digit, and bytes that aren't UTF-8 are refused.
-- Punctuation doesn't make a word of `tubular`, a unit or `mm`, so `Tubular.` and `bar/psi` are unreadable.
+- A code means every size on its rims, so `S-7` also means the sample's 23-571 and 25-571.
+- A table's code such as `ISO26` loads, but it's read as the number 26 when it's typed (rule 10).
+- `tubular`, `tubulars`, `sew-up`, `sewup`, `boyau` and `tubolare` are unreadable, in any case, and the dash may be `–`. Any other name for one, such as `sew up` or `boyaux`, is skipped.
+- Punctuation doesn't make a word of those six, a unit or `mm`, so `Tubular.` and `bar/psi` are unreadable.
 - What could be part of a marking where it stands isn't a word or a code. So `700 Cx 28`, `28 mm-622` and `ISO622` are markings, but the `CX` of `Schwalbe CX Comp` is a word. ETRTO and ISO aren't listed as skipped.
 - "Just a number" is a whole number, decimal or fraction with no unit, so `Kenda 27.5` is unreadable and `Kenda 26"` isn't.
 - A comma between digits doesn't set off a pressure if it may be a decimal point. So `26 x 1,75 psi` and `700x28,85 psi` are unreadable, but `37-622,85 psi` and `26 x 2, 65 psi` aren't.
 - A dash only divides markings if a width follows the `x`, so `28 - 622 X-King` is one marking and a word.
+
+## Other rules for the closest sizes
+- A marking that the table lacks gets a hint only if it's the line's only marking or code, and has an inch diameter and one width, with nothing worn away. So `26 x 1.90 x ?` gets none, and nor does a marking that's typed twice.
+- A name is close if it has the same diameter and one width, at most 0.1 inch from the typed one, unless one width is a decimal and the other a fraction. The hint is the sizes that have the nearest close names, once each and in the table's order.
+- A name that isn't close never hides one that is. So `26 x 1.40` gets the size of 26 x 1.50, though 26 x 1 3/8 is nearer.
