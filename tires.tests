@@ -292,6 +292,19 @@ test "a sidewall is unreadable if skipping part of it could give a wrong size" {
   expect sidewall_of(typed) fails :unreadable("{named}")
 }
 
+test "a tubular gets no label, but a tubeless tire does" {
+  expect sidewall_of("Vittoria 700x23C Sew-Up") fails :unreadable("700x23C Sew-Up")
+  expect sidewall_of("700x23C tubulars") fails :unreadable("700x23C tubulars")
+  expect sidewall_of("Boyau; 700x23C") fails :unreadable("Boyau")
+  expect verdict_on_sidewall("700x23C tubeless") == "23-622 labeled ETRTO 23-622; tubeless"
+}
+
+test "a table's code such as ISO26 loads, but is a number when it's typed" {
+  table = SizeTable.read("size,markings,codes\n47-559,26 x 1.75,\n47-406,20 x 1.75,ISO26")
+  expect describe(identify_sidewall(table, each("ISO26", "Kenda; ISO26")).verdict)
+    == "47-559 labeled ETRTO 47-559"
+}
+
 test "a code means every size on its rims, in a conflict too" {
   // The sample has two narrow sizes on the 571 mm rim, besides the one whose row has S-7.
   expect verdict_on_sidewall("Schwinn 26 x 1.75 S-7")

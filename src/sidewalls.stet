@@ -190,14 +190,16 @@ fn is_word(run: Str) -> Bool {
   // A byte that wasn't UTF-8 may have been a fraction.
   if run.chars.any(char => is_numeral(char) or char == '\u{fffd}') { return false }
 
-  parts = unicode.split_where(run, char => not unicode.is_letter(char))
+  // Punctuation divides names, apart from the dash of sew-up.
+  names = run.lower_ascii().replace("sew-up", "sewup").replace("sew–up", "sewup")
   run.char_list().count(unicode.is_letter) >= 2
-    and not parts.any(part => is_never_skipped(part.lower_ascii()))
+    and not unicode.split_where(names, char => not unicode.is_letter(char)).any(is_never_skipped)
 }
 
 // A tubular needs another kind of rim, and a unit belongs to a number.
 fn is_never_skipped(name: Str) -> Bool {
-  name == "tubular" or name == "mm" or Unit.from_name(name) is not none
+  name is "tubular" | "tubulars" | "sewup" | "boyau" | "tubolare" | "mm"
+    or Unit.from_name(name) is not none
 }
 
 // A digit, or a sign such as ⅜.

@@ -33,6 +33,18 @@ test "tubular and the units aren't words, with any case or punctuation" {
   expect sorted_out("Kenda; {text}") == "{text}! | [Kenda]"
 }
 
+test "five more names for a tubular are refused just as it is" {
+  word = each("tubulars", "sew-up", "Sew-Up", "SEW–UP", "sewup", "Boyau", "TUBOLARE")
+  text = each("W", "W.", `"W"`, "W/Kenda", "Kenda-W").replace("W", word)
+  expect sorted_out("Kenda; {text}") == "{text}! | [Kenda]"
+}
+
+test "any other name for a tubular is skipped" {
+  word = each("sew-ups", "sewups", "resew-up", "boyaux", "tubolari", "Schlauchreifen")
+  expect sorted_out("700x23C {word}") == "700x23C | [{word}]"
+  expect sorted_out("700x23C sew up") == "700x23C | [sew] | [up]"
+}
+
 test "a number with only spaces between it and a word is unreadable" {
   (number, gap) = (each("35", "622", "27.5", "4,5", "12 1/2", "12½"), each(" ", " \t\u{a0}"))
   expect sorted_out("max{gap}{number}; 700C") == "{number}! | 700C | [max]"
