@@ -65,6 +65,10 @@ pub fn parse(tokens: [Token]) -> Marking? {
   :french(try parse_french(tokens))
 }
 
+pub fn parse_unworn(tokens: [Token]) -> Marking? {
+  if tokens.has(:worn) { none } else { parse(tokens) }
+}
+
 fn parse_lone(tokens: [Token]) -> Lone? {
   match tokens {
     [first] | [first, :times, :worn] => Lone {

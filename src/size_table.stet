@@ -4,8 +4,8 @@ import csv
 import unicode
 import ./codes { CodeIndex, Listing }
 import ./inches { InchMeasure, Inches }
-import ./markings { French, Inch, Marking }
-import ./phrases { Letter, Phrase, Token }
+import ./markings { French, Inch }
+import ./phrases { Letter, Phrase }
 import ./sizes { Millimeters, TireSize, smallest_rim }
 
 // The sizes that the workshop knows, each with the names that it's sold under, and its rim codes.
@@ -177,7 +177,7 @@ fn read_row(size_cell: Str, names_cell: Str, line: Size) -> Entry {
     invariant every done in listed[..at] { entry.is_named(done) }
     invariant entry.french_names.size + entry.inch_names.size == at
 
-    match parse_unworn(phrase.tokens) {
+    match markings.parse_unworn(phrase.tokens) {
       some(:french(French { diameter: some(diameter), width: some(width), letter }))
         if diameter >= smallest_rim =>
           entry.french_names.push(FrenchName { diameter, width, letter })
@@ -210,8 +210,4 @@ fn read_size(cell: Str) -> TireSize? {
   [phrase] = phrases.split(cell) else return none
   some(:metric(metric)) = markings.parse(phrase.tokens) else return none
   TireSize.of(try metric.width, try metric.rim)
-}
-
-fn parse_unworn(tokens: [Token]) -> Marking? {
-  if tokens.has(:worn) { none } else { markings.parse(tokens) }
 }

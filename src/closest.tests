@@ -1,0 +1,51 @@
+import ./examples { example_table, spell }
+import ./phrases
+
+fn hint_in(table: SizeTable, typed: Str) -> Text {
+  spell(closest_sizes(table, phrases.split(typed)))
+}
+
+fn hint_for(typed: Str) -> Text { hint_in(example_table(), typed) }
+
+test hint_for {
+  "26 x 1.90"     => "50-559"
+  "26x1,9"        => "50-559"
+  `26" x 1.90"`   => "50-559"
+  "28 x 1.30"     => "32-622 35-622"
+  "27.5 x 2.05"   => "50-584 54-584"
+  "26 x 2.12"     => "57-559"
+  "26 x 1 5/16"   => "32-597 37-597 32-590 37-590"
+  "12.5 x 2 3/16" => "62-203"
+}
+
+test "a close name has the same diameter, and is at most 0.1 inch away" {
+  expect hint_for("29 x 2.35") == "57-622" and hint_for("29 x 2.00") == "54-622"
+  expect hint_for(each("29 x 2.36", "29 x 2.3501", "29 x 1.9999", "22 x 1.75", "27 x 2.05")) == ""
+}
+
+test "only one unworn marking with an inch diameter and one width gets a hint" {
+  expect hint_for(each("26 x 1.90; 50-559", "50-559; 26 x 1.90", "26 x 1.90; 26 x 1.90", "")) == ""
+  expect hint_for(each("26 x 1.90 x 2.10", "26 x 1.90 x 1.90", "700x30C", "52-559", `22"`)) == ""
+  expect hint_for(each("? x 1.90", "26 x 1.90 x ?", "26 x ? x 1.90", "22 x ?")) == ""
+}
+
+test "only the nearest names with one width count, and their sizes come once each and in order" {
+  two_rows = "size,markings\n52-559,26 x 1.95\n47-559,26 x 1.85; 26 x 1.95"
+  table = SizeTable.read("{two_rows}\n54-559,26 x 1.90 x 2.10")
+  expect hint_in(table, "26 x 1.89") == "47-559"
+  expect hint_in(table, "26 x 1.96") == "52-559 47-559"
+  expect hint_in(SizeTable.read(two_rows), "26 x 1.90") == "52-559 47-559"
+}
+
+test "a decimal and a fraction are never close, even if their values are equal" {
+  expect hint_for(each("26 x 1.375", "27 x 1.25", "24 x 1 3/4")) == ""
+  expect hint_for("20 x 1.80") == "47-406" and hint_for("20 x 1 13/16") == "47-419"
+
+  // 26 x 1 3/8 is nearer, but doesn't hide 26 x 1.50.
+  expect hint_for("26 x 1.40") == "40-559"
+}
+
+test "a whole width may be close to a decimal or a fraction" {
+  expect hint_for("27.5 x 2") == "50-584" and hint_for("27 x 15/16") == "25-630"
+  expect hint_for("26 x 2.05") == "50-584 50-559 54-559"
+}
