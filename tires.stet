@@ -3,6 +3,7 @@
 // A panic would end the stock program.
 must not panic
 
+import ./src/closest { closest_sizes }
 import ./src/codes { RimCode }
 import ./src/markings { Marking }
 import ./src/matching { all_agree, can_mean, possible_sizes }
@@ -26,7 +27,11 @@ pub data Undecided { sizes: List<TireSize>, rims: List<Millimeters> }
 pub data Reading { marking: Text, sizes: List<TireSize> }
 
 // Why typed text was refused, with the marking that's at fault.
-pub type BadMarking = blank | unreadable(Text) | not_in_table(Text)
+pub type BadMarking = blank | unreadable(Text) | not_in_table(Unlisted)
+
+// `closest` is only a hint, for an inch width that's near a listed one. It's in the table's order,
+// and may be empty.
+pub data Unlisted { marking: Text, closest: List<TireSize> }
 
 // Combines all the markings that were typed from one tire, such as "26 x 1 3/8; 650A".
 export fn identify(table: SizeTable, typed: [u8]) -> Verdict fails BadMarking {
@@ -189,10 +194,10 @@ fn judge(table: SizeTable, typed: [Phrase]) -> Verdict fails BadMarking {
     typed.first_where(phrase => is_unreadable(phrase)) is some(first) and first.text == named
   }
 
-  claim if fails :not_in_table(named) {
+  claim if fails :not_in_table(unlisted) {
     not typed.any(phrase => is_unreadable(phrase))
       and typed.first_where(phrase => not is_in_table(table, phrase)) is some(first)
-      and first.text == named
+      and first.text == unlisted.marking
   }
 
   if typed.is_empty() { fail :blank }
@@ -239,9 +244,9 @@ fn read_each(table: SizeTable, typed: [Phrase], parsed: [Marking]) -> List<Readi
 
   claim fails == any phrase in typed { not is_in_table(table, phrase) }
   claim if fails refusal {
-    refusal is :not_in_table(named)
+    refusal is :not_in_table(unlisted)
       and typed.first_where(phrase => not is_in_table(table, phrase)) is some(first)
-      and first.text == named
+      and first.text == unlisted.marking
   }
 
   claim if succeeds {
@@ -254,7 +259,10 @@ fn read_each(table: SizeTable, typed: [Phrase], parsed: [Marking]) -> List<Readi
     invariant every done in 0..at { is_in_table(table, typed[done]) }
 
     meanings = possible_sizes(table, [parsed[at]])
-    if meanings.is_empty() { fail :not_in_table(phrase.text) }
+    if meanings.is_empty() {
+      fail :not_in_table(Unlisted { marking: phrase.text, closest: closest_sizes(table, typed) })
+    }
+
     readings.push(Reading { marking: phrase.text, sizes: meanings })
   }
 

@@ -25,10 +25,12 @@ test verdict_on {
   "28-622; 700x28C; 27 x 1 1/8"        => "28-622 is 28-622, but 700x28C is 28-622, but 27 x 1 1/8 is 28-630"
 }
 
+fn no_hint(marking: Str) -> Unlisted { Unlisted { marking, closest: [] } }
+
 test "a marking that can't be used is never skipped" {
   table = example_table()
   expect identify(table, "37-590; S-6") fails :unreadable("S-6")
-  expect identify(table, "700x28C; 28-662") fails :not_in_table("28-662")
+  expect identify(table, "700x28C; 28-662") fails :not_in_table(no_hint("28-662"))
   expect identify(table, each("", " ; ", "ETRTO")) fails :blank
 }
 
@@ -43,7 +45,7 @@ test "a stray character anywhere in a marking is never skipped" {
 test "a refusal names the first unreadable marking, or else the first that the table lacks" {
   table = example_table()
   expect identify(table, "28-662; S-6; tubular") fails :unreadable("S-6")
-  expect identify(table, "28-622; 28-662; 28-663") fails :not_in_table("28-662")
+  expect identify(table, "28-622; 28-662; 28-663") fails :not_in_table(no_hint("28-662"))
 }
 
 test "a name on a size's second row still makes a marking ambiguous" {
@@ -55,7 +57,7 @@ test "a name on a size's second row still makes a marking ambiguous" {
 test "700x28D isn't labeled for the rim of a 700C" {
   table = SizeTable.read("size,markings\n28-622,700x28C\n28-587,700x28D")
   expect identify(table, "700x28D") is :identified(Identified { label: "ETRTO 28-587", .. })
-  expect identify(example_table(), "700x28D") fails :not_in_table("700x28D")
+  expect identify(example_table(), "700x28D") fails :not_in_table(no_hint("700x28D"))
 }
 
 test "a decimal with too many places isn't taken for a whole width and a rim" {
@@ -64,11 +66,11 @@ test "a decimal with too many places isn't taken for a whole width and a rim" {
 
 test "two decimal widths are one name on a tire and in the table, and not a range" {
   name = "26 x 1.75 x 2.125"
-  expect identify(example_table(), name) fails :not_in_table("26 x 1.75 x 2.125")
+  expect identify(example_table(), name) fails :not_in_table(no_hint("26 x 1.75 x 2.125"))
 
   table = SizeTable.read("size,markings\n47-559,{name}")
   expect identify(table, name) is :identified(_)
-  expect identify(table, "26 x 1.95") fails :not_in_table("26 x 1.95")
+  expect identify(table, "26 x 1.95") fails :not_in_table(no_hint("26 x 1.95"))
 }
 
 test "a table's name isn't cut in two at a no-break space" {
@@ -312,10 +314,10 @@ test "a code means every size on its rims, in a conflict too" {
 }
 
 test "a code that the table lacks is refused" {
-  expect sidewall_of("27 x 1 1/4 K35") fails :not_in_table("K35")
+  expect sidewall_of("27 x 1 1/4 K35") fails :not_in_table(no_hint("K35"))
 
   table = SizeTable.read("size,markings\n37-590,26 x 1 3/8\n37-597,26 x 1 3/8")
-  expect identify_sidewall(table, "26 x 1 3/8 EA3") fails :not_in_table("EA3")
+  expect identify_sidewall(table, "26 x 1 3/8 EA3") fails :not_in_table(no_hint("EA3"))
 }
 
 test "a sidewall with no marking is blank" {
@@ -386,4 +388,39 @@ test "the codes to look for go by rim and then by row, once each and as first sp
   }
 
   expect codes_for(table_of(rows), "37-?") == expected.join(", ")
+}
+
+// The verdict, or else the marking that the table lacks and then its hint in brackets.
+fn answer_to(typed: Str, is_sidewall: Bool) -> Text {
+  {
+    if is_sidewall { verdict_on_sidewall(typed) } else { verdict_on(typed) }
+  } catch :not_in_table(unlisted) {
+    "{unlisted.marking} [{spell(unlisted.closest)}]"
+  }
+}
+
+test "a width that isn't listed is refused with the closest sizes, by either call" {
+  (typed, hint) = each(
+    ("26 x 1.90", "50-559"),
+    ("26x1,9", "50-559"),
+    ("28 x 1.30", "32-622 35-622"),
+    ("27.5 x 2.05", "50-584 54-584"),
+    ("26 x 2.12", "57-559"),
+    ("29 x 2.35", "57-622"),
+    ("29 x 2.00", "54-622"),
+  )
+  expect answer_to(typed, is_sidewall: each(false, true)) == "{typed} [{hint}]"
+}
+
+test "other lines get the same answers as ever, with no hint" {
+  is_sidewall = each(false, true)
+  typed = each("29 x 2.36", "22 x 1.75", "26 x 1.90 x 2.10", "? x 1.90", "700x30C", "52-559")
+  expect answer_to(typed, is_sidewall) == "{typed} []"
+  expect answer_to("26 x 1.90; 50-559", is_sidewall) == "26 x 1.90 []"
+  expect answer_to("26 x 1.95", is_sidewall) == "50-559 labeled ETRTO 50-559"
+}
+
+test "a sidewall's words and pressures leave its hint, but a code takes it away" {
+  expect answer_to("Kenda 26 x 1.90 40-65 PSI", is_sidewall: true) == "26 x 1.90 [50-559]"
+  expect answer_to(each("26 x 1.90 S-7", "S-7 26 x 1.90"), is_sidewall: true) == "26 x 1.90 []"
 }

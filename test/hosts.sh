@@ -63,6 +63,15 @@ test "$(grep -o 'Kenda; 55 psi' "$work/answers" | wc -l)" -eq 100000
 echo '26 x 1 3/8' | "$work/stock" --sidewall "$work/codes.csv" examples/tubes.txt > "$work/answers"
 test "$(grep -o ' (590)' "$work/answers" | wc -l)" -eq 100000
 
+# A table with 100,000 names that are all as close, under two sizes.
+{
+  echo 'size,markings'
+  yes '52-559,26 x 1.95' | head -n 50000
+  yes '47-559,26 x 1.85' | head -n 50000
+} > "$work/names.csv"
+echo '26 x 1.90' | "$work/stock" "$work/names.csv" examples/tubes.txt > "$work/answers"
+grep -qx '  closest sizes: 52-559 or 47-559' "$work/answers"
+
 # One tube with 100,000 diameters and as many widths.
 {
   yes '26/' | head -n 100000

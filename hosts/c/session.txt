@@ -34,6 +34,14 @@ The markings disagree.
   47-559 means 47-559
 > 26 x 1.375
 "26 x 1.375" isn't in the size table.
+> 26 x 1.90
+"26 x 1.90" isn't in the size table.
+  closest sizes: 50-559
+> 28 x 1.30
+"28 x 1.30" isn't in the size table.
+  closest sizes: 32-622 or 35-622
+> 26 x 1.90; 50-559
+"26 x 1.90" isn't in the size table.
 > 26 x 13/8
 "26 x 13/8" isn't a tire marking.
 > ETRTO 32-630

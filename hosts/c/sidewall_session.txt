@@ -27,5 +27,13 @@ The markings disagree.
 "700x23C Tubular" isn't a tire marking.
 > 27 x 1 1/4 K35
 "K35" isn't in the size table.
+> 26 x 1.90
+"26 x 1.90" isn't in the size table.
+  closest sizes: 50-559
+> Kenda 26 x 1.90 40-65 PSI
+"26 x 1.90" isn't in the size table.
+  closest sizes: 50-559
+> 26 x 1.90 S-7
+"26 x 1.90" isn't in the size table.
 > Kenda 65 PSI
 Type a marking, such as 700x28C.

@@ -137,7 +137,11 @@ static void print_refusal(tires_BadMarking refusal) {
     print_text(stdout, "\"", refusal.unreadable, "\" isn't a tire marking.\n");
     break;
   case tires_BadMarking_not_in_table:
-    print_text(stdout, "\"", refusal.not_in_table, "\" isn't in the size table.\n");
+    print_text(stdout, "\"", refusal.not_in_table.marking, "\" isn't in the size table.\n");
+    if (refusal.not_in_table.closest.size > 0) {
+      printf("  closest sizes: ");
+      print_sizes(refusal.not_in_table.closest);
+    }
     break;
   }
 }
