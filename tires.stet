@@ -5,7 +5,7 @@ must not panic
 
 import ./src/closest { closest_sizes }
 import ./src/codes { RimCode }
-import ./src/markings { Marking }
+import ./src/markings { Inch, Marking }
 import ./src/matching { all_agree, can_mean, possible_sizes }
 import ./src/phrases { Phrase }
 import ./src/sidewalls
@@ -115,6 +115,19 @@ spec fn Reading.explains(self, phrase: Phrase, table: SizeTable) -> Bool {
     }
 }
 
+// Whether the entry has a name with the marking's diameter, and no fraction where the marking has a
+// decimal, or the reverse.
+spec fn is_sold_like(entry: Entry, inch: Inch) -> Bool {
+  any name in entry.inch_names {
+    inch.diameter == name.diameter and every width in inch.widths {
+      every listed in name.widths {
+        not (width.notation is :decimal and listed.notation is :fractional)
+          and not (width.notation is :fractional and listed.notation is :decimal)
+      }
+    }
+  }
+}
+
 spec fn Verdict.offers(self, size: TireSize) -> Bool {
   match self {
     :identified(tire) => tire.size == size
@@ -200,6 +213,17 @@ fn judge(table: SizeTable, typed: [Phrase]) -> Verdict fails BadMarking {
       and first.text == unlisted.marking
   }
 
+  claim if fails :not_in_table(unlisted) { unlisted.closest == closest_sizes(table, typed) }
+
+  // A hint never sends a volunteer to another diameter, or between decimals and fractions.
+  claim if fails :not_in_table(unlisted) {
+    every size in unlisted.closest {
+      typed is [phrase]
+        and markings.parse(phrase.tokens) is some(:inch(inch))
+        and any entry in table.entries { entry.size == size and is_sold_like(entry, inch) }
+    }
+  }
+
   if typed.is_empty() { fail :blank }
   parsed = parse_all(typed)
 
@@ -247,6 +271,7 @@ fn read_each(table: SizeTable, typed: [Phrase], parsed: [Marking]) -> List<Readi
     refusal is :not_in_table(unlisted)
       and typed.first_where(phrase => not is_in_table(table, phrase)) is some(first)
       and first.text == unlisted.marking
+      and unlisted.closest == closest_sizes(table, typed)
   }
 
   claim if succeeds {
