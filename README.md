@@ -33,7 +33,7 @@ Include `tires.h`, and start from [hosts/c/stock.c](hosts/c/stock.c).
 | Function | Returns |
 |-|-|
 | `tires_SizeTable_read(csv)` | A table, or the line that's wrong and why |
-| `tires_identify(&table, typed)` | `identified` with a size and a label, `undecided` with the possible sizes and rims, or `conflicting` with what each marking means. It fails if there's no marking, or one is unreadable or not in the table |
+| `tires_identify(&table, typed)` | `identified` with a size and a label, `undecided` with the possible sizes and rims, or `conflicting` with what each marking means. It fails if there's no marking, or one is unreadable or not in the table. A `not_in_table` has that `marking`, and any [`closest` sizes](#the-closest-sizes) |
 | `tires_identify_sidewall(&table, typed)` | The same verdicts and refusals for a whole sidewall. A verdict comes with the words and pressures that were `ignored`, and if several rims remain, the codes to `look_for` |
 | `tires_find_tubes(&table, &size, stock)` | The positions of the suitable, doubtful and unreadable tubes. A doubtful one may fit, but could be meant for another rim or width |
 | `tires_write_label(&size)` | A label such as `ETRTO 37-590`, for a tire 37 mm wide on a 590 mm rim |
@@ -71,10 +71,23 @@ A sidewall may also have these, set off by spaces, line breaks, `;`, `,` or pare
 | Pressure | `6,0 bar`, `35 to 55psi`, `240-380 kPa` | One or two numbers and a unit. Each is at most 200 psi, at most 15 bar, or from 100 to 1500 kPa | It's skipped |
 | Word | `Kenda`, `Max.` | Two or more letters and no digit, unless it's a unit or part of a marking | It's skipped |
 
-`tubular` is unreadable, since that tire needs another kind of rim. So is a unit without its numbers, and a number beside a word, as in `max 35` or `Sprint 28`. If that number is a size, type `Kenda; 26`.
+`tubular`, `tubulars`, `sew-up`, `sewup`, `boyau` and `tubolare` are unreadable, since that tire needs another kind of rim. So is a unit without its numbers, and a number beside a word, as in `max 35` or `Sprint 28`. If that number is a size, type `Kenda; 26`.
 
 - **Leave out a tread's number, such as `K35`.** It can't be told from a rim code, so it refuses the line.
 - **A pressure that's typed alone with no unit is still taken for a size.** `26 x 1 3/8; 35` is labeled 37-590, since that's also sold as 650x35A.
+- **Any other name for a tubular is skipped as a word.** So `700x23C sew up` and `700x23C boyaux` get an ordinary label.
+- **A code such as `ISO26` can't be typed as a code.** The table loads, but what's typed is read as the number 26.
+
+## The closest sizes
+
+No table lists every width. So with or without `--sidewall`, `26 x 1.90` prints:
+
+    "26 x 1.90" isn't in the size table.
+      closest sizes: 50-559
+
+It's only a hint, and the tire gets no label and no tubes. The marking has to be the line's only marking or code, and have an inch diameter and one width, with nothing worn away. A name in the table is close if it has the same diameter and one width, at most 0.1 inch from the typed one. The hint has the sizes of the nearest close names, with all that tie, in the table's order. If no name is close, there's no hint.
+
+**A decimal and a fraction are never close,** since they can mean different rims. So `26 x 1.375` gets no hint from 26 x 1 3/8. A whole width, such as the 2 of `26 x 2`, may be close to either.
 
 ## The size table
 
@@ -106,6 +119,11 @@ These are proved, for any table and any text.
 - An undecided verdict has each of its sizes' rims once, from the smallest up. A conflict has every marking, in order, with just the sizes that it can mean.
 - Text is refused exactly when it has no marking, or one that's unreadable or matches no size. The refusal names the first unreadable one, or else the first that matches none.
 
+**The closest sizes**
+- A marking that the table lacks comes with exactly the sizes that [the rules above](#the-closest-sizes) give, once each and in the table's order.
+- Each of them has a name in the table with the typed diameter, and that name isn't a fraction if a decimal was typed, or the reverse.
+- The rules for tires hold whether or not there's a hint, so it never changes a verdict, or which marking is refused and why.
+
 **Sidewalls**
 - Text that `tires_identify` accepts gets the same verdict, with nothing ignored.
 - Unless it's refused, all of the text is kept as markings or codes, or listed as ignored, apart from a slash or dash that divides markings. What's skipped as a word has no digit from 0 to 9, and what's skipped as a pressure ends with a unit.
@@ -132,13 +150,13 @@ These are proved, for any table and any text.
 These are only tested:
 
 - Where one marking ends and the next begins, and how it's spelled in a refusal or a conflict.
-- Which spellings are readable, what kind of marking each is, and which number is the width, the diameter or the end of a range. The proofs on tires and tubes start from that reading. So it's proved that losing a part of a marking loses no size, but apart from a bare number, it's only tested that what's left is read as the right part.
+- Which spellings are readable, what kind of marking each is, and which number is the width, the diameter or the end of a range. The proofs on tires, hints and tubes start from that reading. So it's proved that losing a part of a marking loses no size, but apart from a bare number, it's only tested that what's left is read as the right part.
 - That a tube's French marking with more than two widths has to end with its letter, and that an `x` between two rising decimals gives the same range as a dash.
-- What counts as a word, a pressure or a code, and where each begins and ends. So it's only tested that none cuts a marking short, that `tubular` and a number beside a word are refused, and that adding words and pressures at either end of a line changes no verdict.
+- What counts as a word, a pressure or a code, and where each begins and ends. So it's only tested that none cuts a marking short, that the six names for a tubular and a number beside a word are refused, and that adding words and pressures at either end of a line changes no verdict.
 - That no code to look for is left out, and the order and spelling of those codes and of what's ignored.
 - The value of a decimal or a fraction.
 - Finding a row's cells by their columns, reading its size and its codes, and when and how a table is refused.
-- That sizes are listed in the table's order.
+- That a verdict's sizes are listed in the table's order.
 - The C side, by `test/hosts.sh`, which also types the label of every possible size back in as a marking.
 
 The limits on a size that C builds are checked on every call. Nothing checks that a name in your table is under the right size.
