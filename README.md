@@ -97,24 +97,26 @@ It's a CSV file with a metric size on each row, and the inch and French markings
     37-590,26 x 1 3/8; 650x35A,EA3
     37-597,26 x 1 3/8,S-6
 
-Quote a cell that has a comma in it, such as `"26 x 1,75"`, or the rest of it can slip into another column and be ignored. A French name whose diameter is under 90 mm refuses the table, which catches a lost point such as `26 x 20` for `26 x 2.0`. **It doesn't catch `275 x 2` for `27.5 x 2`,** which loads as a French name and leaves that size without its inch name.
+Quote a cell that has a comma in it, such as `"26 x 1,75"`, or the rest of it can slip into another column and be ignored. **Don't use `"` as a ditto mark,** since the rows from one to the next are read as one cell, with no warning. A French name whose diameter is under 90 mm refuses the table, which catches a lost point such as `26 x 20` for `26 x 2.0`. **It doesn't catch `275 x 2` for `27.5 x 2`,** which loads as a French name and leaves that size without its inch name.
 
 **List a marking under every size that it can mean,** even one that you never stock. Without the second row, every 26 x 1 3/8 would be labeled 37-590. **List a code under every rim that it can mean,** too, or it will rule out the others. One row of each rim is enough. [examples/sizes.csv](examples/sizes.csv) is a sample, which hasn't been checked against a maker's chart.
 
 ## What's proved, and what's tested
 
-These are proved, for any table and any text.
+These are proved, for any table and any text. The proofs on tires, hints and tubes start from how each marking was read, and much of that reading is only tested, as the last list says.
 
 **Labels**
 - A label reads back as the same size.
 
 **Typed text** (on a sidewall, this goes for what's left between the words, pressures, codes and dividers)
-- All of it goes into the markings, apart from spaces, ETRTO and ISO with or without a colon, and a `;`, `,`, parenthesis, slash or line break outside a marking. A tire's marking keeps each of its numbers and letters, or else is refused.
-- Whole numbers and the letters A to D are read as what they spell. On a tire or a tube, an inch width is whole if it's all digits, decimal if it has only a point or comma besides, and otherwise fractional.
+- All of it goes into the markings. The exceptions are spaces, ETRTO and ISO with or without a colon, and a `;`, `,`, parenthesis, slash or line break outside a marking.
+- A tire's marking keeps each of its numbers and letters, or else is refused.
+- The letters A to D, and whole numbers with no inch mark, are read as what they spell.
+- An inch width keeps its notation, on a tire or a tube. It's whole if it's all digits, decimal if it has only a point or comma besides, and otherwise fractional.
 
 **Tires**
-- A marking matches a size exactly when each part that could be read agrees with that size, or with one of its names. An inch width only matches in its own notation, and a French letter only a name with that letter.
-- A bare number of two or three digits, such as the 28 of `28-630`, matches every size that its marking did, whether it's typed alone or as `28 x ?`.
+- A marking matches a size exactly when each part that could be read agrees with that size, or with one of its names. An inch width only matches in its own notation, and a French letter only a name with that letter. Each of two inch widths only has to be somewhere in the name, so `28 x 1 1/8 x 1 1/8` matches 28 x 1 5/8 x 1 1/8.
+- If all that's left of a marking is a bare number of two or three digits, such as the 28 of `28-630`, it still matches every size that the marking did. It may be typed alone or as `28 x ?`.
 - The sizes that are offered are exactly those in the table on which every marking agrees. A rim is declared exactly when there's one of them, and it's never another rim than a marking such as `37-590` gives.
 - An undecided verdict has each of its sizes' rims once, from the smallest up. A conflict has every marking, in order, with just the sizes that it can mean.
 - Text is refused exactly when it has no marking, or one that's unreadable or matches no size. The refusal names the first unreadable one, or else the first that matches none.
@@ -132,17 +134,18 @@ These are proved, for any table and any text.
 
 **Tubes** (the rules are in [src/tube_rules.stet](src/tube_rules.stet))
 - A tube with metric markings is suitable exactly when one of them includes the tire's width and rim, and is never doubtful.
-- Any other tube is suitable exactly when one marking includes the tire and could mean no other rim in the table. Failing that, it's doubtful exactly when a marking includes the tire, if only by one of its two inch widths.
+- Any other tube is suitable exactly when one marking includes the tire and could mean no other rim in the table. Failing that, it's doubtful exactly when a marking includes the tire, or an inch range includes one of the two widths in the tire's name.
 - A tube is unreadable exactly when it has no marking, or one that can't be read. Each list is in the stock's order, with no repeats.
-- No width in a French or metric range is as large as a 152 mm rim.
+- Every width in a French or metric range is under 152 mm, so a rim of that size or more is never taken for a width.
 - If any width in a French range has the letter straight after it, so does the widest.
 - Two decimal widths with the smaller first are never read as one name with two widths, as `28 x 1 5/8 x 1 3/8` is.
 - An inch range never has both a decimal and a fraction, and only includes widths in a notation that it uses. A French range keeps its letter, and then only includes names with that letter.
 
 **The table**
-- As many rows are read as the file has after its header. Every marking on a row becomes a name of its size, and joining rows neither loses nor adds a size or a name.
+- As many rows are read as the file has after its header. A quoted cell may run over several lines, which then count as one row.
+- When a row's `markings` cell is read, every marking in it becomes a name.
+- Joining the rows that were read neither loses nor adds a size, a name or a code's rim.
 - No French name in a table that loads has a diameter under 90 mm.
-- Each code that's read belongs to just the rims that it was read under.
 
 **Crashes**
 - No table or typed text makes the library panic, short of running out of memory.
@@ -150,12 +153,15 @@ These are proved, for any table and any text.
 These are only tested:
 
 - Where one marking ends and the next begins, and how it's spelled in a refusal or a conflict.
-- Which spellings are readable, what kind of marking each is, and which number is the width, the diameter or the end of a range. The proofs on tires, hints and tubes start from that reading. So it's proved that losing a part of a marking loses no size, but apart from a bare number, it's only tested that what's left is read as the right part.
+- Which spellings are readable, what kind of marking each is, and which number is the width, the diameter or the end of a range.
+- That what's left of a worn marking is read as the right part, apart from a bare number. Given that, it's proved that wear loses no size.
 - That a tube's French marking with more than two widths has to end with its letter, and that an `x` between two rising decimals gives the same range as a dash.
 - What counts as a word, a pressure or a code, and where each begins and ends. So it's only tested that none cuts a marking short, that the six names for a tubular and a number beside a word are refused, and that adding words and pressures at either end of a line changes no verdict.
+- Which spellings are the same code, such as `EA3` and `e.a.3`, and that different codes are kept apart.
 - That no code to look for is left out, and the order and spelling of those codes and of what's ignored.
-- The value of a decimal or a fraction.
-- Finding a row's cells by their columns, reading its size and its codes, and when and how a table is refused.
+- The value of a decimal, a fraction, or a number with an inch mark, such as `26"`.
+- That each row's names go under its own size, and its codes under its own rim. That includes finding its cells, and reading its size and its codes.
+- When and how a table is refused.
 - That a verdict's sizes are listed in the table's order.
 - The C side, by `test/hosts.sh`, which also types the label of every possible size back in as a marking.
 
