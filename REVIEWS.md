@@ -42,3 +42,42 @@ These follow the written rules, but could hurt a user. The worst are first.
 - **A whole width brings in another rim** (the second open question in NOTES.md). `26 x 1.10` gets 25-571 before 25-559, and `26 x 2.05` gets 50-584 before two sizes on 559 mm.
 - **Leaving out names with two widths can leave only a rare rim.** `28 x 1 5/16` gets 37-642 alone, though `28 x 1 1/4` is labeled 32-622 and `28 x 1 3/8` may be 37-622.
 - **A decimal and a fraction are never close,** which departs from the ticket (the first open question). I'd keep it, since `20 x 1.80` would otherwise point to the 419 mm rim too.
+
+## 2027-01-08, second review, at 452c46f
+
+I found two more small bugs, both at a comma. Neither gives a tire a wrong label. The code hasn't changed since the review above, so its bugs and questions still stand. Every case uses the sample table unless it says otherwise.
+
+### What I tried
+I looked where the first review didn't: at direct calls from C, and at tubes, tables and worn markings built from known answers.
+- A caller of my own, with the address and undefined-behavior sanitizers: odd labels, empty input, text of several lines, results kept after their input and table were freed, and 8 threads on one table. Nothing leaked or crashed, and the threads agreed.
+- 60,000 tubes in many spellings on 150 random tables, against a separate model. They only differed where a slash could also make a fraction, as in `26 x 1/2` or `12.5/16 x 1.75`. That led to bug 1.
+- 60,000 worn and combined markings on those tables, with and without `--sidewall`. None lost its real size.
+- 4,536 sidewalls, with each kind of divider between a marking and a word or pressure. Apart from bug 2, the only refusals were at a comma that could be a decimal point.
+- About 350 lines and 45 tables by hand. A table of 40,000 different sizes loaded and answered in 1.4 s.
+
+### Bugs
+**1. A tube's range is cut at its decimal comma if it begins like a fraction, and the rest can widen the next marking.**
+- Input: the fat tube `26 x 3/4,8 / 100-559`, for 3 to 4.8 inches, and the tire `25-559`.
+- Right answer: it doesn't fit, since its metric marking is for 100 mm. That's the answer for `26 x 3/4.8 / 100-559` and `26 x 3,0/4,8 / 100-559`, and README.md takes a comma for a decimal point.
+- What it did: it called the tube suitable for all six sizes on the 559 mm rim, from 25 to 57 mm, with no warning.
+- With no marking after it, such a tube is unreadable. `26 x 1/2,125` is, though `26 x 1/2.125` is read as a range.
+
+**2. A comma after a rim doesn't set off a pressure if there's a space before the rim.**
+- Input, with `--sidewall`: `37 - 622,85 psi`.
+- Right answer: the label ETRTO 37-622, with `85 psi` ignored, as for `37-622,85 psi` and `37 - 622, 85 psi`. By NOTES.md, a comma only fails to set off a pressure if it may be a decimal point, and 622,85 is neither a size nor a pressure in psi.
+- What it did: `"85 psi" isn't a tire marking.` It also refuses `Kenda 47 - 559,4.5 bar` and `26 x 1 3/8 (ISO 590,55 psi)`.
+
+### For the owner to decide
+These could be meant, but could hurt a user. The worst are first.
+
+**A wrong label, with no warning**
+- **A comma with no space can join two names in the table.** With the header `size,markings` and the rows `50-559,"26 x 2,26 x 2.00"` and `50-584,26 x 2`, every `26 x 2` is labeled 50-584. The first cell loads as one name, 26 x 2.26 x 2.00. README.md and NOTES.md say that a comma divides markings if `x` follows the next number, and don't say that this one needs a space. But `26 x 1,75 x 2` needs the present reading.
+- **A French letter that's joined to a word is skipped with it.** The sidewalls `650 x 35 B/TL` and `650 x 35 B-Confort` are labeled 37-590, which is a 650A, though 650B is a 584 mm rim. `650 x 35 B` and `650 x 35B/TL` are refused.
+- **Any length in millimeters on a sidewall is taken for a size,** even beside a word. `700C max rim 25mm` is labeled 25-622, and `26 x 1 3/8 valve 35mm` is labeled 37-590.
+- **A code whose digit is worn away is skipped as a word.** `26 x 1 3/4 EA?` is labeled 47-571, though neither EA1 nor EA3 is for that rim. `S-?` refuses the line.
+- **A size in the table may have any rim.** The row `37-59,26 x 1 3/8`, with a digit lost, loads and gives the label ETRTO 37-59. A French name or a tube with a diameter under 90 mm is refused.
+
+**Tubes**
+- **A French diameter after a rim makes a range of rims.** `37-590/650` is suitable for 37-597, 37-622 and 37-642.
+- **A French range that ends with its rim keeps only its last width.** `700x28/47-622/635` is divided at its first slash, so it's listed for 47-622 alone, and isn't called unreadable.
+- **A byte order mark makes the first tube unreadable** in the stock program, though the table may have one.
