@@ -301,6 +301,18 @@ test "a tubular gets no label, but a tubeless tire does" {
   expect verdict_on_sidewall("700x23C tubeless") == "23-622 labeled ETRTO 23-622; tubeless"
 }
 
+test "a French letter that's joined to a word isn't skipped with it" {
+  typed = each("650 x 35 B/TL", "650x35 b-Confort", "650 x 35 B.TL", "700x28 B/W")
+  expect sidewall_of(typed) fails :unreadable("{typed}")
+}
+
+test "such a word is skipped after a semicolon, or a marking that needs no letter" {
+  expect verdict_on_sidewall(each("700x28; B/W", "700x28C B/W", "28-622 B/W"))
+    == "28-622 labeled ETRTO 28-622; B/W"
+  expect verdict_on_sidewall("26 x 1.75 B/W") == "47-559 labeled ETRTO 47-559; B/W"
+  expect verdict_on_sidewall("650 x 35 Blackwall") == "37-590 labeled ETRTO 37-590; Blackwall"
+}
+
 test "a table's code such as ISO26 loads, but is a number when it's typed" {
   table = SizeTable.read("size,markings,codes\n47-559,26 x 1.75,\n47-406,20 x 1.75,ISO26")
   expect describe(identify_sidewall(table, each("ISO26", "Kenda; ISO26")).verdict)
