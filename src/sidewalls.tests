@@ -183,3 +183,61 @@ test "no marking or code is skipped or cut short, whatever is on either side of 
     }
   }
 }
+
+// Each way to join each French letter to a word.
+fn letters_joined_to_words() -> List<Text> {
+  joints = "!\"#$%&'*+-./:<=>?@[\\]^_`\{|}~–‑’·".char_list()
+  "ABCDabcd".char_list().flat_map(letter => joints.flat_map(joint => {
+    ["W", "TL", "Côte", "/W."].map(word => "{letter}{joint}{word}")
+  }))
+}
+
+test "no word takes the letter that a French marking lacks, wherever the marking stands" {
+  marking = each("650 x 35", "700x28", "650-35", "650  ×\t35 mm", "622x28", "650 x ?", "? x 35")
+  (before, gap, after) = each(
+    ("", " ", ""),
+    ("Kenda ", " \t\u{a0}", " 65 psi"),
+    ("26 x 1 1/2 ", "  ", "; 584"),
+    ("4 bar/", " ", " 40-584"),
+    ("26 x 1.50 / ", " ", " Sport"),
+  )
+  for word in letters_joined_to_words() {
+    found = read("{before}{marking}{gap}{word}{after}").markings
+    expect found.any(phrase => phrase.text.contains(word) and markings.parse(phrase.tokens) is none)
+  }
+}
+
+test "a word that begins with such a letter is skipped wherever else it stands" {
+  before = each(
+    "",
+    "Kenda ",
+    "65 psi ",
+    "700x28; ",
+    "700x28, ",
+    "700x28 (",
+    "700x28\n",
+    "700x28 Kenda ",
+    "622x28 ETRTO ",
+    "700x28C ",
+    "700C x 28 ",
+    "700C ",
+    "28-622 ",
+    "700x28 28-622 ",
+    "?-622 ",
+    "? x 622 ",
+    "26 x 1.75 ",
+    "26 x 2 ",
+    "26 x ? ",
+    `26" `,
+    "28mm ",
+  )
+  alone = read(before)
+  for word in letters_joined_to_words() {
+    expect read(before + word) == Sidewall { ..alone, ignored: alone.ignored + [word] }
+  }
+}
+
+test "any other word is skipped after a French marking with no letter" {
+  word = each("Blackwall", "Ab/W", "AB", "E/W", "W/B", "X-King", `"B/W"`, "Añejo", "A\u{301}vila")
+  expect sorted_out("650 x 35 {word}") == "650 x 35 | [{word}]"
+}
