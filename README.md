@@ -73,6 +73,9 @@ A sidewall may also have these, set off by spaces, line breaks, `;`, `,` or pare
 
 `tubular`, `tubulars`, `sew-up`, `sewup`, `boyau` and `tubolare` are unreadable, since that tire needs another kind of rim. So is a unit without its numbers, and a number beside a word, as in `max 35` or `Sprint 28`. If that number is a size, type `Kenda; 26`.
 
+A French marking with no letter is unreadable if only spaces come between it and a lone letter from A to D that punctuation joins to a word. Nothing tells the B of `650 x 35 B/TL`, a 650B, from that of `700x28 B/W`, so type `650 x 35B TL` or `700x28; B/W`. That goes for `622x28 B/W` too, since its 622 could be French.
+
+- **A letter is still skipped with its word if no punctuation joins them, or if more than spaces come before it.** So `650 x 35 BTL` and `650 x 35 (B/TL)` are labeled 37-590, which is a 650A. It's also skipped after one number alone, as in `650mm B/TL`.
 - **Leave out a tread's number, such as `K35`.** It can't be told from a rim code, so it refuses the line.
 - **A pressure that's typed alone with no unit is still taken for a size.** `26 x 1 3/8; 35` is labeled 37-590, since that's also sold as 650x35A.
 - **Any other name for a tubular is skipped as a word.** So `700x23C sew up` and `700x23C boyaux` get an ordinary label.

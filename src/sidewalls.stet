@@ -7,6 +7,7 @@ import ./inches { digits, is_gap }
 import ./markings
 import ./phrases { Phrase, Token }
 import ./pressures { Unit }
+import ./sizes { smallest_rim, widest_tire }
 
 // The markings, rim codes included, and what was skipped, each in the order that they were typed.
 pub data Sidewall { markings: List<Phrase> = [], ignored: List<Text> = [] }
@@ -108,7 +109,13 @@ fn cut(text: Str) -> List<Piece> {
     invariant every piece in pieces { piece.kind.may_be_spelled(piece.text) }
     decreases rest.size
 
-    (kind, typed) = first_piece(rest, previous, follows_space)
+    before = if previous == :markings and pieces.last() is some(piece) {
+      piece.text[..]
+    } else {
+      ""
+    }
+
+    (kind, typed) = first_piece(rest, before, previous, follows_space)
     rest = rest[typed.size..]
     follows_space = typed.chars.all(is_gap)
     if not follows_space {
@@ -126,8 +133,10 @@ fn cut(text: Str) -> List<Piece> {
 }
 
 // Returns what the text begins with, and its kind. `previous` is the kind of what came before,
-// apart from spaces, or none after a separator.
-fn first_piece(text: Str, previous: Kind?, follows_space: Bool) -> (Kind, Str) {
+// apart from spaces, or none after a separator. `before` is its text, if it's markings.
+fn first_piece(text: Str, before: Str, previous: Kind?, follows_space: Bool) -> (Kind, Str) {
+  from text
+
   claim text.starts_with(result.1) and text.is_boundary(result.1.size)
   claim text.is_empty() or not result.1.is_empty()
   claim result.0.may_be_spelled(result.1)
@@ -145,8 +154,7 @@ fn first_piece(text: Str, previous: Kind?, follows_space: Bool) -> (Kind, Str) {
   }
 
   if run.is_empty() { return (:markings, text.first_chars(1)) }  // This is a separator.
-  if code_or_word(run) is some(kind)
-      and not may_be_in_marking(run, previous == :markings, scanner.rest) {
+  if code_or_word(run) is some(kind) and not may_be_in_marking(run, before, scanner.rest) {
     return (kind, run)
   }
 
@@ -208,9 +216,12 @@ fn is_numeral(char: Char) -> Bool {
 }
 
 // Whether this has a meaning where it stands, as ISO622 does, and the Cx of 700 Cx 28.
-fn may_be_in_marking(run: Str, follows_marking: Bool, after: Str) -> Bool {
+fn may_be_in_marking(run: Str, before: Str, after: Str) -> Bool {
+  // Nothing tells the B of 650 x 35 B/TL from the start of a word, so it's left to be refused.
+  if begins_with_lone_letter(run) and awaits_letter(before) { return true }
+
   // Any number will do in place of the marking.
-  lead = if follows_marking { "1 " } else { "" }
+  lead = if before.is_empty() { "" } else { "1 " }
   var previous: Token = :separator
   for token in tokens_of("{lead}{run}") {
     if not may_follow(previous, token) { return false }
@@ -226,6 +237,43 @@ fn may_follow(previous: Token, token: Token) -> Bool {
     :times | :dash => previous.is_value() or previous is :letter(_)
     else => token is not :other
   }
+}
+
+// Whether punctuation joins a letter from A to D to the rest, as in B/TL.
+fn begins_with_lone_letter(run: Str) -> Bool {
+  [first, second, ..] = run.char_list() else return false
+  is_french_letter(first) and unicode.is_punctuation_or_symbol(second)
+}
+
+fn is_french_letter(char: Char) -> Bool { phrases.symbol(char) is :letter(_) }
+
+// Whether the text ends with a French marking that has no letter, and then only spaces. The marking
+// may be worn, as 650 x ? and ? x 35 are.
+fn awaits_letter(text: Str) -> Bool {
+  phrase = last_phrase(text) else return false
+
+  // A phrase's text leaves out any ETRTO or ISO after it.
+  (bare, _) = unicode.split_suffix_where(text, is_gap)
+  if not bare.ends_with(phrase.text.last_bytes(1)) { return false }
+  match markings.parse(phrase.tokens) {
+    some(:french(french)) => french.letter is none
+    some(:lone(lone)) => match phrase.tokens {
+      [_, :times, :worn] => lone.number >= smallest_rim
+      [:worn, :times, _] => lone.number <= widest_tire
+      else => false
+    }
+    else => false
+  }
+}
+
+// No marking has two letters, so this only reads back that far, which keeps a long line fast.
+fn last_phrase(text: Str) -> Phrase? {
+  var start = text.size
+  for _ in 0..2 {
+    start = text.bytes[..start].find_last_where(byte => is_french_letter(Char(byte))) else 0
+  }
+
+  phrases.split(text.last_bytes(text.size - start)).last()
 }
 
 fn may_begin_with_number(text: Str) -> Bool {
