@@ -69,6 +69,21 @@ test "a cell may have several lines" {
   expect refusal(csv_text + "37,") == `4: "37" isn't a size such as 37-590`
 }
 
+const hidden_rows = "a quote may be hiding rows, since a cell has both a line break and a comma"
+
+test "two ditto marks don't hide a row" {
+  expect refusal("size,markings,note\n37-590,26 x 1 3/8,\"\n37-597,26 x 1 3/8,\"")
+    == "2: {hidden_rows}"
+  expect refusal("size,note,markings\n37-590,\",26 x 1 3/8\n37-597,\",26 x 1 3/8")
+    == "2: {hidden_rows}"
+}
+
+test "a cell may have a comma, a quote or a line break" {
+  note = each(`"English, Dutch"`, `""""`, "\"26 x 1 3/8\n650x35A\"")
+  expect refusal("size,markings,note\n37-590,26 x 1 3/8,{note}\n37-597,26 x 1 3/8,{note}")
+    == "accepted"
+}
+
 test "a size has to be metric and complete" {
   size = each("", "700x28C", "622-28", "?-622", "28-622; 32-622", "28.5-622")
   expect refusal("size,markings\n23-622,\n{size},") == "3: \"{size}\" isn't a size such as 37-590"
