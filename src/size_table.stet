@@ -114,11 +114,24 @@ fn SizeTable.add(edit self, row: Entry) {
   }
 }
 
+// A row has a comma, and a line break parts it from the one before. So it can't be inside a cell
+// that lacks either.
+spec fn has_no_row_inside(cell: [u8]) -> Bool {
+  not cell.has(',') or not (cell.has('\n') or cell.has('\r'))
+}
+
 fn read_rows(text: Str) -> Rows {
   // There's an entry for every line of cells after the header.
   spec records = csv.table_of(csv.without_bom(text, true), ',')
 
   claim if succeeds { result.entries.size == records.size - 1 }
+
+  // No row is hidden in another's cell, or in the header's.
+  claim if succeeds {
+    every record in records {
+      every cell in record { has_no_row_inside(cell) }
+    }
+  }
 
   var reader = csv.named_reader(text, ','), rows = Rows {}
   reader.rename_columns(name => name.trim().lower_ascii())

@@ -78,6 +78,43 @@ test "two ditto marks don't hide a row" {
     == "2: {hidden_rows}"
 }
 
+test "wherever two ditto marks stand, the table is refused at the row with the first" {
+  columns: List<Text> = ["a", "size", "b", "markings", "c"]
+  var rows: List<List<Text>> = [columns]
+  for rim in [590, 597, 622] { rows.push(["", "37-{rim}", "", "26 x 1 3/8", ""]) }
+  (line_end, blanks) = (each("\n", "\r\n"), each(0, 2))
+  for first in 0..rows.size {
+    for second in first + 1..rows.size {
+      for opening in 0..columns.size {
+        for closing in 0..columns.size {
+          var cells = copy rows
+          cells[first][opening] = "\""
+          cells[second][closing] = "\""
+          contents = line_end.repeat(blanks) + cells.map(row => row.join(",")).join(line_end)
+
+          // Marks with just a line break between them enclose no comma.
+          if second == first + 1 and opening == columns.size - 1 and closing == 0 {
+            expect SizeTable.read(contents) fails BadTable { .. }
+          } else {
+            expect refusal(contents) == "{blanks + first + 1}: {hidden_rows}"
+          }
+        }
+      }
+    }
+  }
+}
+
+test "a carriage return by itself can't hide a row either" {
+  expect refusal("size,markings,note\n37-590,26 x 1 3/8,\"\r37-597,26 x 1 3/8,\"")
+    == "2: {hidden_rows}"
+}
+
+test "an earlier bad row is refused before one that may hide others" {
+  later = "37-590,,\"\n37-597,,\""
+  expect refusal("size,markings,note\n37,,\n{later}") == `2: "37" isn't a size such as 37-590`
+  expect refusal("size,markings,note\n28-622,\n{later}") == refusal("size,markings,note\n28-622,")
+}
+
 test "a cell may have a comma, a quote or a line break" {
   note = each(`"English, Dutch"`, `""""`, "\"26 x 1 3/8\n650x35A\"")
   expect refusal("size,markings,note\n37-590,26 x 1 3/8,{note}\n37-597,26 x 1 3/8,{note}")
