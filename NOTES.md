@@ -19,6 +19,7 @@
 12. No size is offered against a code or marking that was typed, and none of them is skipped or cut short.
 13. A hint of the closest sizes never changes a verdict or a refusal.
 14. A hint only has sizes that the table lists under the typed diameter.
+15. No row of a table that loads is hidden inside another row's cell.
 
 ## Other rules
 - One candidate is one size, width included. `700C` leaves several widths, so it declares no rim, though they're all on 622 mm.
@@ -39,6 +40,7 @@
 - A comma divides markings if an `x` follows the next number, so `28 x 1, 50 x 1,75` is two markings.
 - Outside a sidewall, the only words that are skipped are ETRTO and ISO. Any other is refused, since one such as `S-6` can change the rim.
 - Any French name of 90 mm or more loads, even `275 x 2`.
+- A cell with both a line break and a comma refuses the table even in the header, and a carriage return by itself counts as a line break.
 - One bad row refuses the whole table, and so does having no rows. Rows for the same size are joined, and other columns are ignored.
 
 ## Other rules for sidewalls and rim codes

@@ -100,7 +100,9 @@ It's a CSV file with a metric size on each row, and the inch and French markings
     37-590,26 x 1 3/8; 650x35A,EA3
     37-597,26 x 1 3/8,S-6
 
-Quote a cell that has a comma in it, such as `"26 x 1,75"`, or the rest of it can slip into another column and be ignored. **Don't use `"` as a ditto mark,** since the rows from one to the next are read as one cell, with no warning. A French name whose diameter is under 90 mm refuses the table, which catches a lost point such as `26 x 20` for `26 x 2.0`. **It doesn't catch `275 x 2` for `27.5 x 2`,** which loads as a French name and leaves that size without its inch name.
+Quote a cell that has a comma in it, such as `"26 x 1,75"`, or the rest of it can slip into another column and be ignored. A French name whose diameter is under 90 mm refuses the table, which catches a lost point such as `26 x 20` for `26 x 2.0`. **It doesn't catch `275 x 2` for `27.5 x 2`,** which loads as a French name and leaves that size without its inch name.
+
+A cell that has both a line break and a comma refuses the table, at the line where its row begins. That catches `"` as a ditto mark, which makes one cell of the rows from one mark to the next. **It also refuses a real cell with both,** such as a long note, or `26 x 1,75` on one line and `650x47` on the next. So keep such a cell on one line. A ditto mark never repeats the cell above, and a row that's typed inside quotes on the same line as another isn't caught.
 
 **List a marking under every size that it can mean,** even one that you never stock. Without the second row, every 26 x 1 3/8 would be labeled 37-590. **List a code under every rim that it can mean,** too, or it will rule out the others. One row of each rim is enough. [examples/sizes.csv](examples/sizes.csv) is a sample, which hasn't been checked against a maker's chart.
 
@@ -146,6 +148,7 @@ These are proved, for any table and any text. The proofs on tires, hints and tub
 
 **The table**
 - As many rows are read as the file has after its header. A quoted cell may run over several lines, which then count as one row.
+- No cell of a table that loads has both a line break and a comma, even in the header, so none has a row inside it.
 - When a row's `markings` cell is read, every marking in it becomes a name.
 - Joining the rows that were read neither loses nor adds a size, a name or a code's rim.
 - No French name in a table that loads has a diameter under 90 mm.

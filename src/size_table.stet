@@ -49,6 +49,7 @@ export fn SizeTable.read(contents: [u8]) -> SizeTable fails BadTable {
 
   // Bytes that aren't UTF-8 do no harm in a note, and are refused in a size or a marking.
   rows = read_rows(contents.utf8_lossy()) catch csv.ParseError(error) {
+    if error.kind is :wrong_cell_count { check_miscounted_row(contents.utf8_lossy(), error.line) }
     fail BadTable { line: error.line, message: "{error.kind.message()}" }
   }
 
@@ -134,11 +135,18 @@ fn read_rows(text: Str) -> Rows {
   }
 
   var reader = csv.named_reader(text, ','), rows = Rows {}
+  check_cells(reader.names, reader.line)
   reader.rename_columns(name => name.trim().lower_ascii())
   while reader.next() {
     invariant rows.entries.size + csv.table_of(reader.remaining(), ',').size
       == max(records.size - 1, 0)
+    invariant csv.table_of(reader.remaining(), ',')
+      == records[min(rows.entries.size + 1, records.size)..]
+    invariant every record in records[..min(rows.entries.size + 1, records.size)] {
+      every cell in record { has_no_row_inside(cell) }
+    }
 
+    check_cells(reader.row, reader.line)
     (some(size), some(names)) = (reader.get("size"), reader.get("markings"))
       else fail BadTable { line: 1, message: `the header needs the columns "size" and "markings"` }
 
@@ -152,6 +160,27 @@ fn read_rows(text: Str) -> Rows {
 
   if rows.entries.is_empty() { fail BadTable { line: 1, message: "the table has no sizes" } }
   rows
+}
+
+// Two ditto marks make one cell of all the rows between them, and that's valid CSV.
+fn check_cells(row: [Text], line: Size) {
+  claim succeeds == every cell in row { has_no_row_inside(cell.bytes) }
+
+  if row.any(cell => cell.has(',') and (cell.has('\n') or cell.has('\r'))) {
+    fail BadTable {
+      line,
+      message: "a quote may be hiding rows, since a cell has both a line break and a comma",
+    }
+  }
+}
+
+// If the marks are in different columns, their row also has the wrong number of cells. Then
+// `read_rows` never sees it, so this reads it again to give the real cause.
+fn check_miscounted_row(text: Str, line: Size) {
+  var reader = csv.reader(text, ',')
+  while (reader.next() catch _ { false }) and reader.line <= line {
+    check_cells(reader.row, reader.line)
+  }
 }
 
 // Whether the phrase is a marking that the entry has, whole and unchanged, among its names.
