@@ -73,6 +73,20 @@ test "two decimal widths are one name on a tire and in the table, and not a rang
   expect identify(table, "26 x 1.95") fails :not_in_table(no_hint("26 x 1.95"))
 }
 
+test "a repeated width doesn't match a name with another width" {
+  typed = each("28 x 1 1/8 x 1 1/8", "26 x 1.75 x 1.75")
+  expect identify(example_table(), typed) fails :not_in_table(no_hint(typed))
+
+  table = SizeTable.read("size,markings\n47-622,28 x 1 5/8 x 1 3/4\n44-622,28 x 1 5/8 x 1 5/8")
+  expect describe(identify(table, "28 x 1 5/8 x 1 5/8")) == "44-622 labeled ETRTO 44-622"
+  expect describe(identify(table, "28 x 1 5/8")) == "47-622 44-622 on [622]"
+}
+
+test "two widths may come in either order, or with one worn away" {
+  expect verdict_on(each("28 x 1 1/8 x 1 5/8", "28 x 1 1/8 x ?", "28 x 1 1/8"))
+    == "28-622 labeled ETRTO 28-622"
+}
+
 test "a table's name isn't cut in two at a no-break space" {
   expect SizeTable.read(
     "size,markings\n37-622,28 x 1\u{a0}5/8 x 1 3/8\n37-642,28 x 1 3/8"

@@ -1,10 +1,21 @@
-import ./examples { example_table }
+import ./examples { example_table, spell }
 import ./sizes { Millimeters }
 
 fn fit(width: Millimeters, rim: Millimeters, tube: Str) -> Fit {
   table = example_table()
   fit_of(table, table.entry_for(TireSize { width, rim }), tube)
 }
+
+// The sizes for which the tube is suitable, and then in brackets those for which it's doubtful.
+fn lists_in(table: SizeTable, tube: Str) -> Text {
+  sizes = table.entries.map(entry => entry.size)
+  if sizes.any(size => find_tubes(table, size, [tube]).unreadable.has(0)) { return "unreadable" }
+  suitable = sizes.filter(size => find_tubes(table, size, [tube]).suitable.has(0))
+  doubtful = sizes.filter(size => find_tubes(table, size, [tube]).doubtful.has(0))
+  "{spell(suitable)} [{spell(doubtful)}]".trim()
+}
+
+fn lists_for(tube: Str) -> Text { lists_in(example_table(), tube) }
 
 test "a metric range includes its ends, and needs no row in the table" {
   expect fit(each(28, 33, 47), each(622, 630, 635), "28/47-622/635") == :suitable
@@ -77,6 +88,15 @@ test "any other two widths with an x between them are one size" {
   expect fit(each(47, 50), 559, "26 x 2.125 x 1.75") == :unsuitable
   expect fit(28, 622, "28 x 1 1/8 x 1 5/8") == :suitable
   expect fit(32, 622, "28 x 1 1/8 x 1 5/8") == :unsuitable
+}
+
+test "a tube with a repeated width only suits a name that repeats it" {
+  expect lists_for("28 x 1 5/8 x 1 5/8") == "[]"
+  expect lists_for("28 x 1 3/4 x 1 5/8") == "47-622 []"
+  expect lists_for("28 x 1 5/8") == "[28-622 32-622 37-622 40-622 47-622]"
+
+  table = SizeTable.read("size,markings\n47-622,28 x 1 5/8 x 1 3/4\n44-622,28 x 1 5/8 x 1 5/8")
+  expect lists_in(table, "28 x 1 5/8 x 1 5/8") == "44-622 []"
 }
 
 test "a misspelled fraction isn't taken for a decimal range" {
