@@ -1,6 +1,6 @@
 // Which of the table's sizes a tire's markings can mean.
 
-import ./inches { FourPlaces }
+import ./inches { FourPlaces, InchMeasure }
 import ./markings { French, Inch, Lone, Marking, Metric }
 import ./phrases { Token }
 import ./size_table { Entry, FrenchName, InchName, SizeTable }
@@ -39,13 +39,21 @@ spec fn describes(table: SizeTable, marking: Marking, entry: Entry) -> Bool {
     }
     :inch(Inch { diameter, widths }) => any name in entry.inch_names {
       (diameter is none or diameter == name.diameter)
-        and every width in widths { name.widths.has(width) }
+        and (every width in widths { name.widths.has(width) })
+        and (widths.size != 2 or has_same_widths(name, widths))
     }
     :lone(Lone { number, may_be_inches }) => number == entry.size.width
       or number == entry.size.rim
       or (any name in entry.french_names { number == name.width or number == name.diameter })
       or (may_be_inches and any name in entry.inch_names { name.diameter.units == number * 10_000 })
     :code(code) => table.codes.rims.has((code, entry.size.rim))
+  }
+}
+
+// Whether the name has each of these widths just as often, and no others.
+pub spec fn has_same_widths(name: InchName, widths: [InchMeasure]) -> Bool {
+  name.widths.size == widths.size and every width in widths {
+    name.widths.count(each => each == width) == widths.count(each => each == width)
   }
 }
 
@@ -65,6 +73,13 @@ pub fn can_mean(table: SizeTable, marking: Marking, entry: Entry) -> Bool {
           listed.notation == width.notation and listed.value == width.value
         }
       }
+    }
+  }
+
+  // Two widths never mean a size whose names all have some other width, or only one.
+  claim if result and marking is :inch(inch) and inch.widths.size == 2 {
+    any name in entry.inch_names {
+      name.widths.size == 2 and every listed in name.widths { inch.widths.has(listed) }
     }
   }
 

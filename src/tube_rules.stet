@@ -2,6 +2,7 @@
 // helpers, so that one slip can't change both the code and its claims.
 
 import ./inches { InchMeasure }
+import ./matching { has_same_widths }
 import ./size_table { Entry, SizeTable }
 import ./tube_markings { InchRange, TubeMarking }
 
@@ -51,7 +52,8 @@ pub spec fn includes(marking: TubeMarking, tire: Entry) -> Bool {
     }
     :three_part(inch) => any name in tire.inch_names {
       (inch.diameter is none or inch.diameter == name.diameter)
-        and every width in inch.widths { name.widths.has(width) }
+        and (every width in inch.widths { name.widths.has(width) })
+        and (inch.widths.size != 2 or has_same_widths(name, inch.widths))
     }
   }
 }
