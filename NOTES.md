@@ -20,6 +20,7 @@
 13. A hint of the closest sizes never changes a verdict or a refusal.
 14. A hint only has sizes that the table lists under the typed diameter.
 15. No row of a table that loads is hidden inside another row's cell.
+16. A marking with two widths never matches a name that has other widths, or only one.
 
 ## Other rules
 - One candidate is one size, width included. `700C` leaves several widths, so it declares no rim, though they're all on 622 mm.

@@ -120,7 +120,7 @@ These are proved, for any table and any text. The proofs on tires, hints and tub
 - An inch width keeps its notation, on a tire or a tube. It's whole if it's all digits, decimal if it has only a point or comma besides, and otherwise fractional.
 
 **Tires**
-- A marking matches a size exactly when each part that could be read agrees with that size, or with one of its names. An inch width only matches in its own notation, and a French letter only a name with that letter. Each of two inch widths only has to be somewhere in the name, so `28 x 1 1/8 x 1 1/8` matches 28 x 1 5/8 x 1 1/8.
+- A marking matches a size exactly when each part that could be read agrees with that size, or with one of its names. An inch width only matches in its own notation, and a French letter only a name with that letter. A marking with two inch widths only matches a name with those same two, in either order, and one width matches a name that has it.
 - If all that's left of a marking is a bare number of two or three digits, such as the 28 of `28-630`, it still matches every size that the marking did. It may be typed alone or as `28 x ?`.
 - The sizes that are offered are exactly those in the table on which every marking agrees. A rim is declared exactly when there's one of them, and it's never another rim than a marking such as `37-590` gives.
 - An undecided verdict has each of its sizes' rims once, from the smallest up. A conflict has every marking, in order, with just the sizes that it can mean.
@@ -140,6 +140,7 @@ These are proved, for any table and any text. The proofs on tires, hints and tub
 **Tubes** (the rules are in [src/tube_rules.stet](src/tube_rules.stet))
 - A tube with metric markings is suitable exactly when one of them includes the tire's width and rim, and is never doubtful.
 - Any other tube is suitable exactly when one marking includes the tire and could mean no other rim in the table. Failing that, it's doubtful exactly when a marking includes the tire, or an inch range includes one of the two widths in the tire's name.
+- A marking with two widths, such as `28 x 1 5/8 x 1 3/8`, only includes a tire whose name has those same two.
 - A tube is unreadable exactly when it has no marking, or one that can't be read. Each list is in the stock's order, with no repeats.
 - Every width in a French or metric range is under 152 mm, so a rim of that size or more is never taken for a width.
 - If any width in a French range has the letter straight after it, so does the widest.

@@ -116,7 +116,11 @@ fn matches_french(french: French, name: FrenchName) -> Bool {
 
 // Makers print the widths of 28 x 1 5/8 x 1 3/8 in either order, and one of them may be worn away.
 fn matches_inch(inch: Inch, name: InchName) -> Bool {
-  allows(inch.diameter, name.diameter) and inch.widths.all(width => name.widths.has(width))
+  allows(inch.diameter, name.diameter) and match (inch.widths[..], name.widths[..]) {
+    ([a, b], [first, second]) => (a == first and b == second) or (a == second and b == first)
+    ([_, _], _) => false
+    else => inch.widths.all(width => name.widths.has(width))
+  }
 }
 
 // A part that couldn't be read rules nothing out.
@@ -138,7 +142,9 @@ spec fn is_worn_from(worn: Marking, whole: Marking) -> Bool {
       and (left.width is none or left.width == printed.width)
       and left.letter is none
     (:inch(left), :inch(printed)) => (left.diameter is none or left.diameter == printed.diameter)
-      and every width in left.widths { printed.widths.has(width) }
+      and (every width in left.widths { printed.widths.has(width) })
+      and (left.widths.size != 2
+        or (printed.widths is [a, b] and (left.widths == [a, b] or left.widths == [b, a])))
     (:lone(left), :metric(printed)) => printed.width == left.number or printed.rim == left.number
     (:lone(left), :french(printed)) =>
       printed.width == left.number or printed.diameter == left.number
