@@ -104,6 +104,18 @@ test "a misspelled fraction isn't taken for a decimal range" {
   expect fit(40, 622, "28 x 1,5/8 x 1 3/8") == :unreadable
 }
 
+test "a range that begins like a fraction isn't cut at its decimal comma" {
+  expect lists_for(each("26 x 3/4,8 / 100-559", "26 x 3/4,8/100-559")) == "[]"
+  expect lists_for("26 x 2.1/2,125") == "54-559 57-559 []"
+  expect lists_for("26 x 1/2,125") == lists_for("26 x 1/2.125")
+}
+
+test "a comma after a real fraction divides markings" {
+  expect lists_for(each("28 x 7/8,23-622", "28 x 7/8,700x23C")) == "23-622 []"
+  expect lists_for("26 x 1 1/2,40/47-584") == "40-584 []"
+  expect lists_for("28 x 7/8, 18/25-622") == "23-622 25-622 []"
+}
+
 test "a rim's diameter isn't taken for a width" {
   expect fit(47, 622, each("700x23C-622", "700x23C/622")) == :unreadable
   expect fit(40, 635, "23/622-635") == :unreadable
