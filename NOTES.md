@@ -21,6 +21,7 @@
 14. A hint only has sizes that the table lists under the typed diameter.
 15. No row of a table that loads is hidden inside another row's cell.
 16. A marking with two widths never matches a name that has other widths, or only one.
+17. A tube is never called suitable because the digits after its decimal comma were taken for another marking's width, unless an `x` or a dash follows them.
 
 ## Other rules
 - One candidate is one size, width included. `700C` leaves several widths, so it declares no rim, though they're all on 622 mm.
@@ -39,6 +40,7 @@
 - A tube is unreadable if a range of widths or rims runs backward, goes from a decimal to a fraction, or reaches a rim that's half as large again. So is one with a width over 150 mm, which is more likely a rim, as in `700x23C-622`.
 - A slash divides two markings if a number and then `x` or `-` follow it, as in `28-622/700x28C`. So a tube's `700x25/28-32C` is unreadable, though `700x25/28/32C` is a range. `700x28C / 28/47-622` is unreadable too, since either slash could be the divider.
 - A comma divides markings if an `x` follows the next number, so `28 x 1, 50 x 1,75` is two markings.
+- Each comma after what looks like a tube's fraction is settled by itself, so one tube may have both a point and a divider there. Its next number may be a fraction or a decimal, which has one place if it has a comma. So the first comma of `28 x 7/8,27,5 x 2` divides markings, and that of `26 x 3/4,8,26 x 4` is a point.
 - Outside a sidewall, the only words that are skipped are ETRTO and ISO. Any other is refused, since one such as `S-6` can change the rim.
 - Any French name of 90 mm or more loads, even `275 x 2`.
 - A cell with both a line break and a comma refuses the table even in the header, and a carriage return by itself counts as a line break.

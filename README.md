@@ -59,6 +59,12 @@ A tube's French marking has to end with its letter if it has more than two width
 
 On a tube, two decimal widths with an `x` between them, the smaller first, are a range, just as with a dash. An `x` between any other two, as in `26 x 1.75 x 2` or `26 x 2.125 x 1.75`, names one size, as it always does on a tire or in the table. A tube's `1.1/2` or `3/4` is a fraction, so type such a range with a dash, as `1.1-2` or `3-4`.
 
+On a tube, a comma between digits straight after what looks like a fraction is a decimal point whenever the tube can be read that way. So `26 x 3/4,8` is a range from 3 to 4.8, but `26 x 1 1/2,40/47-584` is two markings. The rule has limits, which a `;` between markings and a point in decimals both avoid:
+
+- **A comma whose next number has `x` or a dash after it still divides markings,** as in `28 x 7/8,23-622`. So `26 x 2.1/2,25-559` suits 25-559, and `26 x 1/2,25-2,5` is unreadable.
+- **A comma that was meant to divide may be taken for a point.** `28 x 7/8,18/25-622` is read as 28 x 7/8.18 and 25-622, so it isn't listed for 23-622.
+- **If a point would end a range under 6 inches and a slash follows, it's a point even if the tube is then unreadable.** So `26 x 3/4,8 / 100/120-559` is unreadable, as it is with `4.8`, and so is `28 x 3/4,18/23/25-622`. No tire is as wide as 8.18, so `28 x 7/8,18/23/25-622` is two markings.
+
 A metric tube covers the rims between its ends, so `47-559/622` includes 571. An inch tube only covers the diameters that are printed, so `26-29 x 2.1` leaves out 27.5.
 
 ## A whole sidewall
@@ -141,6 +147,7 @@ These are proved, for any table and any text. The proofs on tires, hints and tub
 - A tube with metric markings is suitable exactly when one of them includes the tire's width and rim, and is never doubtful.
 - Any other tube is suitable exactly when one marking includes the tire and could mean no other rim in the table. Failing that, it's doubtful exactly when a marking includes the tire, or an inch range includes one of the two widths in the tire's name.
 - A marking with two widths, such as `28 x 1 5/8 x 1 3/8`, only includes a tire whose name has those same two.
+- Nothing in a tube's text is changed before it's read, except that a comma between digits may become a point.
 - A tube is unreadable exactly when it has no marking, or one that can't be read. Each list is in the stock's order, with no repeats.
 - Every width in a French or metric range is under 152 mm, so a rim of that size or more is never taken for a width.
 - If any width in a French range has the letter straight after it, so does the widest.
@@ -163,6 +170,7 @@ These are only tested:
 - Which spellings are readable, what kind of marking each is, and which number is the width, the diameter or the end of a range.
 - That what's left of a worn marking is read as the right part, apart from a bare number. Given that, it's proved that wear loses no size.
 - That a tube's French marking with more than two widths has to end with its letter, and that an `x` between two rising decimals gives the same range as a dash.
+- Which of a tube's commas are decimal points, and so that the digits after one aren't taken for another marking's width.
 - What counts as a word, a pressure or a code, and where each begins and ends. So it's only tested that none cuts a marking short, that the six names for a tubular and a number beside a word are refused, and that adding words and pressures at either end of a line changes no verdict.
 - Which spellings are the same code, such as `EA3` and `e.a.3`, and that different codes are kept apart.
 - That no code to look for is left out, and the order and spelling of those codes and of what's ignored.

@@ -73,6 +73,19 @@ fn is_on_ruler(numerator: Int, denominator: Int) -> Bool {
   denominator is 2 | 4 | 8 | 16 and 0 < numerator < denominator and numerator % 2 == 1
 }
 
+// Whether the text ends with a ruler's fraction in digits, whatever comes before that.
+pub fn ends_like_fraction(text: [u8]) -> Bool {
+  (up_to_slash, denominator) = cut_last_number(text) else return false
+  (_, numerator) =
+    cut_last_number(up_to_slash.strip_suffix("/") else return false) else return false
+  is_on_ruler(numerator, denominator)
+}
+
+fn cut_last_number(text: [u8]) -> ([u8], Int)? {
+  head = text.trim_end_chars(digits)
+  (head, try text[head.size..].to_int())
+}
+
 // A point after it makes it a range, such as 3/4.5.
 fn eat_fraction(edit scanner: Scanner) -> Part? {
   claim follows(scanner, old scanner)

@@ -4,6 +4,7 @@ import ./inches { InchMeasure, Inches }
 import ./markings { Inch }
 import ./phrases { Letter, Token }
 import ./sizes { Millimeters, smallest_rim, widest_tire }
+import ./tube_commas
 
 pub type TubeMarking =
   | metric(MetricRange)
@@ -27,7 +28,7 @@ pub data InchRange { diameter: Inches, widths: List<InchMeasure> }
 
 // Returns all the markings of one tube, or none if it has none or any of them can't be read.
 pub fn parse_all(typed: [u8]) -> List<TubeMarking>? {
-  spec found = phrases.split(typed.utf8_lossy())
+  spec found = phrases.split(tube_commas.with_points(typed).utf8_lossy())
 
   // No marking is skipped, since the one that's lost could be the metric one that settles the rim.
   claim if result is some(tube) {
@@ -46,7 +47,10 @@ pub fn parse_all(typed: [u8]) -> List<TubeMarking>? {
     == (found.is_empty() or any phrase in found { parse(phrase.tokens) is none })
 
   var parsed = List<TubeMarking>()
-  for phrase in phrases.split(typed.utf8_lossy()) { parsed.append(try parse(phrase.tokens)) }
+  for phrase in phrases.split(tube_commas.with_points(typed).utf8_lossy()) {
+    parsed.append(try parse(phrase.tokens))
+  }
+
   if parsed.is_empty() { none } else { parsed }
 }
 
@@ -64,7 +68,7 @@ spec fn has_letter(number: Millimeters, tokens: [Token]) -> Bool {
 }
 
 // A phrase is one marking, except that 27.5/29 x 2.1-2.4 is one for each diameter.
-fn parse(tokens: [Token]) -> List<TubeMarking>? {
+pub fn parse(tokens: [Token]) -> List<TubeMarking>? {
   claim if result is some(own) { not own.is_empty() }
 
   // No range has both a decimal and a fraction, or it could cover tires of either series.

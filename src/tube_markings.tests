@@ -200,7 +200,7 @@ const lookalikes: List<Text> = [
   `26" x 1/4#5"`,
   "26/29 x 1/2#1/2#125",
   "26 x 1/2#125/3/4#8",
-  "26 x 1/2#2/3-4",
+  "26 x 1/2#2/3",
   "24/26/28 x 3/4#8",
 ]
 
@@ -247,10 +247,21 @@ test "a comma divides markings if an x, a dash or a letter comes after its next 
     "28 x 3.0",
     `28" × 9.5`,
     "27.5 x 2",
+    "27,5 x 2",
     "26-29 x 2.1",
     "12 1/2 x 2 1/4",
   )
   expect parse_all("{first};{second}") is some(found) and parse_all("{first},{second}") == found
+}
+
+test "another comma may come straight after the decimal" {
+  second = each("100-559", "100/120-559", "559x100", "26 x 4")
+  expect parse_all("26 x 3/4.8; {second}") is some(found)
+    and parse_all("26 x 3/4,8,{second}") == found
+}
+
+test "so a range is unreadable if it goes on from such a comma with a dash" {
+  expect parse_all(each("26 x 1/2,25-2,5", "26 x 1/2,25-3/4,8")) is none
 }
 
 test "a comma before a range of metric widths is a point if a tube could be read that way" {

@@ -85,3 +85,13 @@ grep -qx '  closest sizes: 52-559 or 47-559' "$work/answers"
 } | tr -d '\n' > "$work/tubes.txt"
 echo 47-559 | "$work/stock" examples/sizes.csv "$work/tubes.txt" > "$work/answers"
 grep -q '^  suitable tube 1: ' "$work/answers"
+
+# One tube with 100,000 decimal commas in one range, and as many again in markings of their own.
+{
+  echo '26 x 2.1/2'
+  yes ',1/2' | head -n 100000
+  echo ',125'
+  yes ' 26 x 1 1/2,26/29 x 3/4,8' | head -n 100000
+} | tr -d '\n' > "$work/tubes.txt"
+echo 54-559 | "$work/stock" examples/sizes.csv "$work/tubes.txt" > "$work/answers"
+grep -q '^  suitable tube 1: ' "$work/answers"
