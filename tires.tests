@@ -327,6 +327,19 @@ test "such a word is skipped after a semicolon, or a marking that needs no lette
   expect verdict_on_sidewall("650 x 35 Blackwall") == "37-590 labeled ETRTO 37-590; Blackwall"
 }
 
+test "CX is a word after a marking that's already whole" {
+  expect verdict_on_sidewall("Vittoria 700x23C CX 120 psi")
+    == "23-622 labeled ETRTO 23-622; Vittoria; CX; 120 psi"
+  expect verdict_on_sidewall("Vittoria 23-622 CX 700x23C")
+    == "23-622 labeled ETRTO 23-622; Vittoria; CX"
+  expect verdict_on_sidewall("26 x 1.75 DX 65 psi") == "47-559 labeled ETRTO 47-559; DX; 65 psi"
+}
+
+test "CX is part of a marking that lacks its letter" {
+  expect verdict_on_sidewall("700 CX 28") == "28-622 labeled ETRTO 28-622"
+  expect sidewall_of("650 x 35 BX 65 psi") fails :unreadable("650 x 35 BX")
+}
+
 test "a table's code such as ISO26 loads, but is a number when it's typed" {
   table = SizeTable.read("size,markings,codes\n47-559,26 x 1.75,\n47-406,20 x 1.75,ISO26")
   expect describe(identify_sidewall(table, each("ISO26", "Kenda; ISO26")).verdict)

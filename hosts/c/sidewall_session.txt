@@ -37,3 +37,8 @@ The markings disagree.
 "26 x 1.90" isn't in the size table.
 > Kenda 65 PSI
 Type a marking, such as 700x28C.
+> Vittoria 700x23C CX 120 psi
+Fits a 622 mm rim.
+  label: ETRTO 23-622
+  suitable tube 1: 700x18-25C
+  ignored: Vittoria; CX; 120 psi
