@@ -241,3 +241,32 @@ test "any other word is skipped after a French marking with no letter" {
   word = each("Blackwall", "Ab/W", "AB", "E/W", "W/B", "X-King", `"B/W"`, "Añejo", "A\u{301}vila")
   expect sorted_out("650 x 35 {word}") == "650 x 35 | [{word}]"
 }
+
+test "after a whole marking, any two letters that aren't a unit are a word" {
+  marking = each(
+    "700x23C",
+    "700 Cx 23",
+    "650 B x 35 mm",
+    "23-622",
+    "23 x 622 ETRTO",
+    "26 x 1.75",
+    "26 x 2",
+    "28 x 1 5/8 x 1 3/8",
+    "650 x 35 37-590",
+    "700 CX 23 700 CX 23",
+  )
+  after = each("", "120 psi", "700x23C", "700 CX 23", "?-622", "ISO 622", "Comp")
+  for first in "ABCDXEcx".char_list() {
+    for second in "ACXEx".char_list() {
+      word = "{first}{second}"
+      expect read("Kenda {marking} {word} {after}") == read("Kenda {marking}; {word} {after}")
+      expect read("Kenda {marking} {word} {after}").ignored.has(word)
+    }
+  }
+}
+
+test "after any other marking, a letter and an x that come before a number are never skipped" {
+  marking = each("650", "650 x 35", "622x28", "650 x ?", "? x 35", "650B", "?-584", "37-590 650")
+  (word, after) = (each("AX", "Bx", "cx", "DX"), each("35", "65 psi", "26 x 1 1/2"))
+  expect not read("Kenda; {marking} {word} {after}").ignored.has(word)
+}
