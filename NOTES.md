@@ -54,7 +54,9 @@
 - A table's code such as `ISO26` loads, but it's read as the number 26 when it's typed (rule 10).
 - `tubular`, `tubulars`, `sew-up`, `sewup`, `boyau` and `tubolare` are unreadable, in any case, and the dash may be `–`. Any other name for one, such as `sew up` or `boyaux`, is skipped.
 - Punctuation doesn't make a word of those six, a unit or `mm`, so `Tubular.` and `bar/psi` are unreadable.
-- What could be part of a marking where it stands isn't a word or a code. So `700 Cx 28`, `28 mm-622` and `ISO622` are markings, but the `CX` of `Schwalbe CX Comp` is a word. ETRTO and ISO aren't listed as skipped.
+- What could be part of a marking where it stands isn't a word or a code. So `700 Cx 28`, `28 mm-622` and `ISO622` are markings, but the `CX` of `Schwalbe CX Comp` is a word.
+- `AX`, `BX`, `CX` and `DX` are words after a whole marking, which is an unworn one with a diameter, a width and, if it may be French, a letter. So `700x23C CX 120 psi` is labeled, but `650 x 35 BX 65 psi`, `622x23 CX 120 psi` and `700C CX 120 psi` are unreadable.
+- ETRTO and ISO aren't listed as skipped.
 - A lone letter that punctuation joins to a word refuses the line after a worn French marking too, so `650 x ? B/TL` and `? x 35 B/TL` are unreadable. Any sign counts as punctuation, as in `B+TL`.
 - "Just a number" is a whole number, decimal or fraction with no unit, so `Kenda 27.5` is unreadable and `Kenda 26"` isn't.
 - A comma between digits doesn't set off a pressure if it may be a decimal point. So `26 x 1,75 psi` and `700x28,85 psi` are unreadable, but `37-622,85 psi` and `26 x 2, 65 psi` aren't.

@@ -220,7 +220,12 @@ fn may_be_in_marking(run: Str, before: Str, after: Str) -> Bool {
   // Nothing tells the B of 650 x 35 B/TL from the start of a word, so it's left to be refused.
   if begins_with_lone_letter(run) and awaits_letter(before) { return true }
 
-  // Any number will do in place of the marking.
+  // A marking that's whole has no place for these, so the CX of 700x23C CX is a word.
+  if run.lower_ascii() is "ax" | "bx" | "cx" | "dx" and ends_with_whole_marking(before) {
+    return false
+  }
+
+  // Otherwise any number will do in place of the marking.
   lead = if before.is_empty() { "" } else { "1 " }
   var previous: Token = :separator
   for token in tokens_of("{lead}{run}") {
@@ -262,6 +267,16 @@ fn awaits_letter(text: Str) -> Bool {
       [:worn, :times, _] => lone.number <= widest_tire
       else => false
     }
+    else => false
+  }
+}
+
+fn ends_with_whole_marking(text: Str) -> Bool {
+  phrase = last_phrase(text) else return false
+  match markings.parse_unworn(phrase.tokens) {
+    some(:metric(_)) => true
+    some(:french(french)) => french.width is not none and french.letter is not none
+    some(:inch(inch)) => not inch.widths.is_empty()
     else => false
   }
 }

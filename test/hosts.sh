@@ -55,10 +55,13 @@ yes 'Kenda 26 x 1 3/8 EA3 55 psi' | head -n 100000 | tr '\n' ' ' > "$work/typed"
 grep -qx '  label: ETRTO 37-590' "$work/answers"
 test "$(grep -o 'Kenda; 55 psi' "$work/answers" | wc -l)" -eq 100000
 
-# One sidewall with 100,000 letters that each depend on the marking before them.
+# Two sidewalls with 100,000 letters that each depend on the marking before them.
 yes '700x28 B/W' | head -n 100000 | tr '\n' ' ' > "$work/typed"
 "$work/stock" --sidewall examples/sizes.csv examples/tubes.txt < "$work/typed" > "$work/answers"
 echo '"700x28 B/W" isn'\''t a tire marking.' | diff -u - "$work/answers"
+{ echo Kenda; yes '700 CX 28' | head -n 100000; } | tr '\n' ' ' > "$work/typed"
+"$work/stock" --sidewall examples/sizes.csv examples/tubes.txt < "$work/typed" > "$work/answers"
+grep -qx '  label: ETRTO 28-622' "$work/answers"
 
 # A table with 100,000 codes to look for.
 {
