@@ -1,8 +1,7 @@
 # Notes
 
 ## Open questions
-- **Should a hint cross between decimal and fractional widths?** The hint's ticket goes by distance and doesn't mention notation. That would point `26 x 1.375` to the rims of 26 x 1 3/8, and `20 x 1.80` to the 419 mm rim of 20 x 1 3/4 as well as to 47-406. Rule 1 outranks it, so a decimal and a fraction are never close.
-- **Should a whole width be close to the other two kinds?** Rule 1 doesn't cover it, so it goes by distance, as the ticket says. `27.5 x 2` gets the size of 27.5 x 2.00. But `26 x 2.05` gets 50-584, which is sold as 26 x 2, beside two sizes on the 559 mm rim.
+- **Should `28 x 3/4,18/23/25-622` be two markings?** It can't be read with a point, so the ticket's rule for commas would leave it as two. But it has the same shape as `26 x 2.1/2,25/54/57-559`, which would then suit a 25 mm tire. Rule 17 outranks that, so both are unreadable. A comma only divides there if a point would make no range, or one of 6 inches or more, as in `28 x 7/8,18/23/25-622`.
 
 ## Rules that must always hold
 1. A decimal width is never taken for a fractional one, or the reverse: 26 x 1.75 isn't 26 x 1 3/4.
@@ -64,5 +63,6 @@
 
 ## Other rules for the closest sizes
 - A marking that the table lacks gets a hint only if it's the line's only marking or code, and has an inch diameter and one width, with nothing worn away. So `26 x 1.90 x ?` gets none, and nor does a marking that's typed twice.
-- A name is close if it has the same diameter and one width, at most 0.1 inch from the typed one, unless one width is a decimal and the other a fraction. The hint is the sizes that have the nearest close names, once each and in the table's order.
+- A name is close if it has the same diameter and one width, at most 0.1 inch from the typed one, in a notation that may be close. The hint is the sizes that have the nearest close names, once each and in the table's order.
+- A decimal and a fraction are never close. A whole width in the table is close to a typed fraction but not to a typed decimal, and a typed whole width is close to both kinds.
 - A name that isn't close never hides one that is. So `26 x 1.40` gets the size of 26 x 1.50, though 26 x 1 3/8 is nearer.

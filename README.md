@@ -96,7 +96,7 @@ No table lists every width. So with or without `--sidewall`, `26 x 1.90` prints:
 
 It's only a hint, and the tire gets no label and no tubes. The marking has to be the line's only marking or code, and have an inch diameter and one width, with nothing worn away. A name in the table is close if it has the same diameter and one width, at most 0.1 inch from the typed one. The hint has the sizes of the nearest close names, with all that tie, in the table's order. If no name is close, there's no hint.
 
-**A decimal and a fraction are never close,** since they can mean different rims. So `26 x 1.375` gets no hint from 26 x 1 3/8. A whole width, such as the 2 of `26 x 2`, may be close to either.
+**A decimal and a fraction are never close,** since they can mean different rims. So `26 x 1.375` gets no hint from 26 x 1 3/8. Nor is a whole width in the table close to a typed decimal, so `26 x 2.05` gets none from 26 x 2. It may be close to a typed fraction, and a typed whole width may be close to either kind.
 
 ## The size table
 
@@ -134,7 +134,7 @@ These are proved, for any table and any text. The proofs on tires, hints and tub
 
 **The closest sizes**
 - A marking that the table lacks comes with exactly the sizes that [the rules above](#the-closest-sizes) give, once each and in the table's order.
-- Each of them has a name in the table with the typed diameter, and that name isn't a fraction if a decimal was typed, or the reverse.
+- Each of them has a name in the table with the typed diameter, and that name is a decimal if a decimal was typed, and isn't one if a fraction was.
 - The rules for tires hold whether or not there's a hint, so it never changes a verdict, or which marking is refused and why.
 
 **Sidewalls**

@@ -115,13 +115,13 @@ spec fn Reading.explains(self, phrase: Phrase, table: SizeTable) -> Bool {
     }
 }
 
-// Whether the entry has a name with the marking's diameter, and no fraction where the marking has a
-// decimal, or the reverse.
+// Whether the entry has a name with the marking's diameter, only decimals where the marking has a
+// decimal, and none where it has a fraction.
 spec fn is_sold_like(entry: Entry, inch: Inch) -> Bool {
   any name in entry.inch_names {
     inch.diameter == name.diameter and every width in inch.widths {
       every listed in name.widths {
-        not (width.notation is :decimal and listed.notation is :fractional)
+        not (width.notation is :decimal and listed.notation is not :decimal)
           and not (width.notation is :fractional and listed.notation is :decimal)
       }
     }
@@ -215,7 +215,8 @@ fn judge(table: SizeTable, typed: [Phrase]) -> Verdict fails BadMarking {
 
   claim if fails :not_in_table(unlisted) { unlisted.closest == closest_sizes(table, typed) }
 
-  // A hint never sends a volunteer to another diameter, or between decimals and fractions.
+  // A hint never sends a volunteer to another diameter, from a decimal to any other kind of width,
+  // or from a fraction to a decimal.
   claim if fails :not_in_table(unlisted) {
     every size in unlisted.closest {
       typed is [phrase]

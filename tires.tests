@@ -444,6 +444,7 @@ test "a width that isn't listed is refused with the closest sizes, by either cal
     ("26x1,9", "50-559"),
     ("28 x 1.30", "32-622 35-622"),
     ("27.5 x 2.05", "50-584 54-584"),
+    ("26 x 2.05", "50-559 54-559"),
     ("26 x 2.12", "57-559"),
     ("29 x 2.35", "57-622"),
     ("29 x 2.00", "54-622"),

@@ -13,8 +13,9 @@ const max_gap: FourPlaces = 0.1
 spec fn distance(typed: Inch, name: InchName) -> Int? {
   ([width], [listed]) = (typed.widths, name.widths) else return none
   apart = max(width.value.units - listed.value.units, listed.value.units - width.value.units)
-  may_compare =
-    width.notation == listed.notation or width.notation is :whole or listed.notation is :whole
+  may_compare = width.notation == listed.notation
+    or width.notation is :whole
+    or (width.notation is :fractional and listed.notation is :whole)
   if typed.diameter == name.diameter and may_compare and apart <= 1000 { apart } else { none }
 }
 
@@ -82,8 +83,10 @@ fn gap_to(name: InchName, diameter: Inches, width: InchMeasure) -> FourPlaces? {
   [listed] = name.widths else return none
   if name.diameter != diameter { return none }
 
-  // However near they are, 26 x 1.76 and 26 x 1 3/4 are for different rims.
-  if (width.notation, listed.notation) is (:decimal, :fractional) | (:fractional, :decimal) {
+  // However near they are, 26 x 1.76 and 26 x 1 3/4 are for different rims, and 26 x 2.05
+  // and 26 x 2 may be too.
+  if (width.notation, listed.notation) is (:decimal, :fractional | :whole)
+      | (:fractional, :decimal) {
     return none
   }
 

@@ -45,7 +45,13 @@ test "a decimal and a fraction are never close, even if their values are equal" 
   expect hint_for("26 x 1.40") == "40-559"
 }
 
-test "a whole width may be close to a decimal or a fraction" {
-  expect hint_for("27.5 x 2") == "50-584" and hint_for("27 x 15/16") == "25-630"
-  expect hint_for("26 x 2.05") == "50-584 50-559 54-559"
+test "a whole width in the table is close to a typed fraction, but not to a typed decimal" {
+  expect hint_for("27 x 15/16") == "25-630" and hint_for("26 x 1 1/16") == "25-571 25-559"
+  expect hint_for("26 x 2.05") == "50-559 54-559" and hint_for("27 x 1.00") == ""
+  expect hint_for(each("26 x 1.10", "26 x 1.05")) == "25-559"
+}
+
+test "a typed whole width may be close to a decimal or a fraction" {
+  expect hint_for("27.5 x 2") == "50-584"
+  expect hint_in(SizeTable.read("size,markings\n25-630,27 x 1 1/16"), "27 x 1") == "25-630"
 }
