@@ -63,7 +63,7 @@ On a tube, a comma between digits straight after what looks like a fraction is a
 
 - **A comma whose next number has `x` or a dash after it still divides markings,** as in `28 x 7/8,23-622`. So `26 x 2.1/2,25-559` suits 25-559, and `26 x 1/2,25-2,5` is unreadable.
 - **A comma that was meant to divide may be taken for a point.** `28 x 7/8,18/25-622` is read as 28 x 7/8.18 and 25-622, so it isn't listed for 23-622.
-- **If a point would end a range under 6 inches and a slash follows, it's a point even if the tube is then unreadable.** So `26 x 3/4,8 / 100/120-559` is unreadable, as it is with `4.8`, and so is `28 x 3/4,18/23/25-622`. No tire is as wide as 8.18, so `28 x 7/8,18/23/25-622` is two markings.
+- **If a point would end a range under 6 inches and a slash follows, it's a point even if the tube is then unreadable.** So `26 x 3/4,8 / 100/120-559` is unreadable, as it is with `4.8`, and so is `28 x 3/4,18/23/25-622`. No tire is as wide as 8.18, so `28 x 7/8,18/23/25-622` is two markings, and a real range of 6 inches or more would be cut there too.
 
 A metric tube covers the rims between its ends, so `47-559/622` includes 571. An inch tube only covers the diameters that are printed, so `26-29 x 2.1` leaves out 27.5.
 
@@ -156,7 +156,7 @@ These are proved, for any table and any text. The proofs on tires, hints and tub
 
 **The table**
 - As many rows are read as the file has after its header. A quoted cell may run over several lines, which then count as one row.
-- No cell of a table that loads has both a line break and a comma, even in the header, so none has a row inside it.
+- No cell of a table that loads has both a line break and a comma, even in the header, so none has a row from a later line inside it.
 - When a row's `markings` cell is read, every marking in it becomes a name.
 - Joining the rows that were read neither loses nor adds a size, a name or a code's rim.
 - No French name in a table that loads has a diameter under 90 mm.
@@ -171,7 +171,7 @@ These are only tested:
 - That what's left of a worn marking is read as the right part, apart from a bare number. Given that, it's proved that wear loses no size.
 - That a tube's French marking with more than two widths has to end with its letter, and that an `x` between two rising decimals gives the same range as a dash.
 - Which of a tube's commas are decimal points, and so that the digits after one aren't taken for another marking's width.
-- What counts as a word, a pressure or a code, and where each begins and ends. So it's only tested that none cuts a marking short, that the six names for a tubular and a number beside a word are refused, and that adding words and pressures at either end of a line changes no verdict.
+- What counts as a word, a pressure or a code, and where each begins and ends. So it's only tested that none cuts a marking short or takes its French letter, that the six names for a tubular and a number beside a word are refused, and that adding words and pressures at either end of a line changes no verdict.
 - Which spellings are the same code, such as `EA3` and `e.a.3`, and that different codes are kept apart.
 - That no code to look for is left out, and the order and spelling of those codes and of what's ignored.
 - The value of a decimal, a fraction, or a number with an inch mark, such as `26"`.
