@@ -1,8 +1,5 @@
 # Notes
 
-## Open questions
-- **Should `28 x 3/4,18/23/25-622` be two markings?** It can't be read with a point, so the ticket's rule for commas would leave it as two. But it has the same shape as `26 x 2.1/2,25/54/57-559`, which would then suit a 25 mm tire. Rule 17 outranks that, so both are unreadable. A comma only divides there if a point would make no range, or one of 6 inches or more, as in `28 x 7/8,18/23/25-622`.
-
 ## Rules that must always hold
 1. A decimal width is never taken for a fractional one, or the reverse: 26 x 1.75 isn't 26 x 1 3/4.
 2. A rim is declared only when every marking agrees and one size remains. A marking that can't be read or found is never skipped.
@@ -38,7 +35,8 @@
 - A metric tube covers the rims between its ends, and an inch tube only the diameters that are printed.
 - A tube is unreadable if a range of widths or rims runs backward, goes from a decimal to a fraction, or reaches a rim that's half as large again. So is one with a width over 150 mm, which is more likely a rim, as in `700x23C-622`.
 - A slash divides two markings if a number and then `x` or `-` follow it, as in `28-622/700x28C`. So a tube's `700x25/28-32C` is unreadable, though `700x25/28/32C` is a range. `700x28C / 28/47-622` is unreadable too, since either slash could be the divider.
-- A comma divides markings if an `x` follows the next number, so `28 x 1, 50 x 1,75` is two markings.
+- A comma and a space divide markings if an `x` follows the next number, so `28 x 1, 50 x 1,75` is two markings. With no space it's a point wherever it makes a decimal, so `26 x 2,26 x 2.00` is one.
+- The tube `28 x 3/4,18/23/25-622` is unreadable, since it has the shape of `26 x 2.1/2,25/54/57-559` (rule 17). A `;` mends it.
 - Each comma after what looks like a tube's fraction is settled by itself, so one tube may have both a point and a divider there. Its next number may be a fraction or a decimal, which has one place if it has a comma. So the first comma of `28 x 7/8,27,5 x 2` divides markings, and that of `26 x 3/4,8,26 x 4` is a point.
 - Outside a sidewall, the only words that are skipped are ETRTO and ISO. Any other is refused, since one such as `S-6` can change the rim.
 - Any French name of 90 mm or more loads, even `275 x 2`.
