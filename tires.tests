@@ -105,6 +105,18 @@ test "a comma may be a decimal point, but a semicolon isn't" {
   expect identify(table, "20 x 3; 20") is :identified(Identified { label: "ETRTO 76-406", .. })
 }
 
+test "a comma with no space after it joins two names in the table into one" {
+  rows = "size,markings\n50-559,\"26 x 2,26 x 2.00\"\n50-584,26 x 2"
+  expect describe(identify(SizeTable.read(rows), "26 x 2")) == "50-584 labeled ETRTO 50-584"
+  expect describe(identify(SizeTable.read(rows.replace("2,26", "2, 26")), "26 x 2"))
+    == "50-559 50-584 on [559, 584]"
+}
+
+test "a size whose rim has lost a digit still loads, and is put on the label" {
+  table = SizeTable.read("size,markings\n37-59,26 x 1 3/8")
+  expect describe(identify(table, "26 x 1 3/8")) == "37-59 labeled ETRTO 37-59"
+}
+
 test "an inch mark after a decimal's places doesn't make them a diameter" {
   table = SizeTable.read("size,markings\n76-406,20 x 3\n81-406,20 x 3.20")
   expect identify(table, `20" x 3, 20"`) fails :unreadable(`20" x 3, 20"`)
@@ -306,6 +318,27 @@ test "a sidewall is unreadable if skipping part of it could give a wrong size" {
     ("26 x 1 ⅜in", "26 x 1 ⅜in"),
   )
   expect sidewall_of(typed) fails :unreadable("{named}")
+}
+
+test "a sidewall may be labeled wrongly if it has a length, a worn code or a spaced decimal" {
+  expect verdict_on_sidewall("26 x 1 3/8 valve 35mm") == "37-590 labeled ETRTO 37-590; valve"
+  expect verdict_on_sidewall("26 x 1 3/4 EA?") == "47-571 labeled ETRTO 47-571; EA?"
+  expect verdict_on_sidewall("28 x 1, 75 psi") == "25-622 labeled ETRTO 25-622; 75 psi"
+}
+
+test "a number that's neither a size nor a pressure that's set off refuses the sidewall" {
+  (typed, named) = each(
+    ("37 - 622,85 psi", "85 psi"),
+    ("Continental Grand Prix 5000 700x25C", "5000 700x25C"),
+    ("700x25C 60 TPI", "700x25C 60"),
+    ("26 x 1.75 55 lbs", "26 x 1.75 55"),
+  )
+  expect sidewall_of(typed) fails :unreadable("{named}")
+}
+
+test "sew-up with a non-breaking hyphen is skipped as a word" {
+  expect verdict_on_sidewall("700x23C sew\u{2011}up")
+    == "23-622 labeled ETRTO 23-622; sew\u{2011}up"
 }
 
 test "a tubular gets no label, but a tubeless tire does" {

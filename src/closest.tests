@@ -37,6 +37,10 @@ test "only the nearest names with one width count, and their sizes come once eac
   expect hint_in(SizeTable.read(two_rows), "26 x 1.90") == "52-559 47-559"
 }
 
+test "names with two widths give no hint, even if that leaves only a rare rim" {
+  expect hint_for("28 x 1 5/16") == "37-642"
+}
+
 test "a decimal and a fraction are never close, even if their values are equal" {
   expect hint_for(each("26 x 1.375", "27 x 1.25", "24 x 1 3/4")) == ""
   expect hint_for("20 x 1.80") == "47-406" and hint_for("20 x 1 13/16") == "47-419"

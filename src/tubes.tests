@@ -116,6 +116,33 @@ test "a comma after a real fraction divides markings" {
   expect lists_for("28 x 7/8, 18/25-622") == "23-622 25-622 []"
 }
 
+test "a comma divides markings if a dash follows its next number, even inside a mixed number" {
+  expect lists_for("26 x 2.1/2,25-559") == "25-559 []"
+  expect lists_for("26 x 7/8,1-3/4/3/4 x 1") == "23-571 []"
+}
+
+test "a semicolon mends a tube whose comma could be a point" {
+  expect lists_for("26 x 1-1/2,40/44/47-584") == "unreadable"
+  expect lists_for("26 x 1-1/2;40/44/47-584") == "40-584 []"
+}
+
+test "a range of widths with a slash and then a dash is unreadable" {
+  expect lists_for("26 x 1/2.25-2.5") == "unreadable"
+}
+
+test "a French diameter after a rim makes a range of rims" {
+  expect lists_for("37-590/650") == "37-622 37-642 37-597 37-590 []"
+}
+
+test "a range is divided at a slash whose next number has an x or a dash after it" {
+  expect lists_for("700x28/47-622/635") == "47-622 []"
+  expect lists_for("26 x 1.75/2.125 x 2") == "47-559 []"
+}
+
+test "a tube that's read as a size that the table lacks is in no list" {
+  expect lists_for(each("26 x 1 1/4 x 1 3/8", "18-23 x 700")) == "[]"
+}
+
 test "a rim's diameter isn't taken for a width" {
   expect fit(47, 622, each("700x23C-622", "700x23C/622")) == :unreadable
   expect fit(40, 635, "23/622-635") == :unreadable
