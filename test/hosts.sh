@@ -57,6 +57,20 @@ printf '700x28C\nthe blue box' > "$work/tubes.txt"
 echo 28-622 | tubes=$work/tubes.txt stock
 expect_line '  unreadable tube 2: the blue box'
 
+# A byte order mark makes the first tube unreadable.
+printf '\357\273\277700x28C\n700x28C\n' > "$work/tubes.txt"
+echo 700x28C | tubes=$work/tubes.txt stock
+expect_line '  suitable tube 2: 700x28C'
+expect_count 1 '^  unreadable tube 1: '
+
+# With no arguments, the program says how to run it.
+expect_exit 2 "$work/stock"
+echo 'usage: stock [--sidewall] SIZES.csv TUBES.txt' | diff -u - "$work/error"
+
+# A table that isn't there is named.
+(sizes=$work/missing.csv expect_exit 1 stock)
+grep -qF "$work/missing.csv: " "$work/error"
+
 # A bad table stops the program, which says where the fault is.
 printf 'size,markings\n37-590,650A\n' > "$work/bad.csv"
 (sizes=$work/bad.csv expect_exit 1 stock)
