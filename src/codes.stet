@@ -1,5 +1,6 @@
 // Rim codes, such as EA3 and S-6, which tell apart rims whose tires have the same inch marking.
 
+import ./scanning { with_hyphens }
 import ./sizes { Millimeters }
 
 // A code's letters and digits, as a number in base 36, so that E.A.3 and ea3 are equal. Since none
@@ -7,7 +8,7 @@ import ./sizes { Millimeters }
 pub data Code { number: Int }
 
 pub fn Code.read(spelling: Str) -> Code? {
-  bare = spelling.replace(".", "").replace("-", "").replace("–", "").lower_ascii()
+  bare = with_hyphens(spelling).replace("-", "").replace(".", "").lower_ascii()
 
   // A to D and X already have a meaning in a marking.
   if bare.bytes is not ['e'..='w' | 'y' | 'z', ..] { return none }

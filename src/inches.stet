@@ -1,7 +1,7 @@
 // Measurements in inches, which keep the notation that they were written in.
 
 import scan { Scanner }
-import ./scanning { eaten, follows }
+import ./scanning { digits, eaten, follows, is_dash, is_gap, skip_gap }
 
 // Four places hold a sixteenth exactly.
 pub type FourPlaces = Decimal(4)
@@ -15,8 +15,6 @@ pub type Notation = whole | decimal | fractional
 // Two measures are equal only if their notations are, since 26 x 1.75 fits a 559 mm rim and
 // 26 x 1 3/4 fits a 571 mm one.
 pub data InchMeasure { notation: Notation, value: Inches }
-
-pub const digits = ascii_set("0123456789")
 
 const units_per_inch = 10_000
 
@@ -148,16 +146,13 @@ fn eat_loose_fraction(edit scanner: Scanner) -> Bool {
   }
 
   numerator = scanner.eat_while(digits).to_int() else return false
-  _ = scanner.eat_chars_while(is_gap)
+  skip_gap(edit scanner)
   if not scanner.eat("/") { return false }
-  _ = scanner.eat_chars_while(is_gap)
+  skip_gap(edit scanner)
   denominator = scanner.eat_while(digits).to_int() else return false
   is_on_ruler(numerator, denominator) and scanner.rest.bytes is not ['.' | ',', '0'..='9', ..]
 }
 
-// A space within a line.
-pub fn is_gap(char: Char) -> Bool { char.is_space() and char != '\n' }
-
 fn is_joint(char: Char) -> Bool {
-  is_gap(char) or char is '.' | ',' | '-' | '–' | '"' | '\'' | '”' | '\u{2033}'
+  is_gap(char) or is_dash(char) or char is '.' | ',' | '"' | '\'' | '”' | '\u{2033}'
 }

@@ -3,7 +3,7 @@
 import scan { Scanner }
 import ./codes { Code }
 import ./inches { FourPlaces, InchMeasure }
-import ./scanning { eaten, follows }
+import ./scanning { eat_any, eaten, follows, is_dash, is_gap, is_separator }
 import ./sizes { Millimeters, widest_tire }
 
 // In a French size it's the letter that settles the rim, so 650A, 650B and 650C all differ.
@@ -210,7 +210,7 @@ fn eat_filler(edit scanner: Scanner) -> Bool {
   claim (old scanner).rest.slice(0, old scanner.remaining() - scanner.remaining()) is some(piece)
     and is_filler(piece)
 
-  if scanner.peek() is some(char) and inches.is_gap(char) {
+  if scanner.peek() is some(char) and is_gap(char) {
     _ = scanner.next()
     return true
   }
@@ -261,7 +261,7 @@ fn eat_token(edit scanner: Scanner) -> Token {
     return :inches(measure)
   }
 
-  digits = scanner.eat_while(inches.digits)
+  digits = scanner.eat_while(scanning.digits)
   if digits.is_empty() { return scanner.next().map(symbol) else :other }
 
   // Without this, 26 x 1,00571 would be 26 x 1 and 571, since it has too many places for a decimal.
@@ -276,21 +276,21 @@ fn eat_token(edit scanner: Scanner) -> Token {
   :inches(inches.whole(value) else return :other)
 }
 
-pub table symbol(char: Char) -> Token {
-  'x' or 'X' or '×' or '*'         => :times
-  '-' or '–'                       => :dash
-  '/'                              => :slash
-  '?'                              => :worn
-  'a' or 'A'                       => :letter(:a)
-  'b' or 'B'                       => :letter(:b)
-  'c' or 'C'                       => :letter(:c)
-  'd' or 'D'                       => :letter(:d)
-  ';' or ',' or '(' or ')' or '\n' => :separator
-  else                             => :other
+// The token that a character is by itself.
+pub fn symbol(char: Char) -> Token {
+  match char {
+    'x' | 'X' | '×' | '*' => :times
+    '/' => :slash
+    '?' => :worn
+    'a' | 'A' => :letter(:a)
+    'b' | 'B' => :letter(:b)
+    'c' | 'C' => :letter(:c)
+    'd' | 'D' => :letter(:d)
+    _ if is_dash(char) => :dash
+    _ if is_separator(char) => :separator
+    else => :other
+  }
 }
-
-// A space or a separator, which sets off a word, a pressure or a code on a sidewall.
-pub fn is_boundary(char: Char) -> Bool { char.is_space() or symbol(char) is :separator }
 
 fn eat_inch_mark(edit scanner: Scanner) -> Bool {
   claim follows(scanner, old scanner)
@@ -301,14 +301,4 @@ fn eat_inch_mark(edit scanner: Scanner) -> Bool {
   }
 
   eat_any(edit scanner, ["\"", "''", "”", "\u{2033}"])
-}
-
-// Consumes the first of the spellings that comes next, in either case.
-pub fn eat_any(edit scanner: Scanner, spellings: [Str]) -> Bool {
-  for spelling in spellings {
-    next = scanner.rest.first_bytes(spelling.size)
-    if next.equals_no_case_ascii(spelling) { return scanner.eat(next) }
-  }
-
-  false
 }

@@ -1,9 +1,7 @@
 // The pressures that are printed on a tire, such as "6,0 bar" and "35 to 55psi".
 
 import scan { Scanner }
-import ./inches { digits, is_gap }
-import ./phrases
-import ./scanning { eaten, follows }
+import ./scanning { dashes, digits, eat_any, eaten, follows, is_boundary, skip_gap }
 
 // The limits keep a size, such as the 28-622 of "28-622 PSI", from being skipped as a pressure.
 pub table Unit | low: Int | high: Int {
@@ -27,7 +25,7 @@ pub fn leading(text: Str) -> Str? {
   first = try eat_number(edit scanner)
   second = if eat_joint(edit scanner) { try eat_number(edit scanner) } else { first }
   unit = try eat_unit(edit scanner)
-  if scanner.peek() is some(next) and next != '/' and not phrases.is_boundary(next) { return none }
+  if scanner.peek() is some(next) and next != '/' and not is_boundary(next) { return none }
   if unit.allows(first) and unit.allows(second) { text.first_bytes(scanner.offset()) } else { none }
 }
 
@@ -50,7 +48,7 @@ fn eat_number(edit scanner: Scanner) -> Number? {
     has_fraction = places.bytes.any(digit => digit != '0')
   }
 
-  _ = scanner.eat_chars_while(is_gap)
+  skip_gap(edit scanner)
   Number { whole, has_fraction }
 }
 
@@ -58,15 +56,15 @@ fn eat_unit(edit scanner: Scanner) -> Unit? {
   claim follows(scanner, old scanner)
   claim if result is not none { ends_with_unit(eaten(scanner, old scanner)) }
 
-  if phrases.eat_any(edit scanner, ["psi"]) { return :psi }
-  if phrases.eat_any(edit scanner, ["bar"]) { return :bar }
-  if phrases.eat_any(edit scanner, ["kpa"]) { :kpa } else { none }
+  if eat_any(edit scanner, ["psi"]) { return :psi }
+  if eat_any(edit scanner, ["bar"]) { return :bar }
+  if eat_any(edit scanner, ["kpa"]) { :kpa } else { none }
 }
 
 fn eat_joint(edit scanner: Scanner) -> Bool {
   claim follows(scanner, old scanner)
 
-  if not phrases.eat_any(edit scanner, ["-", "–", "to"]) { return false }
-  _ = scanner.eat_chars_while(is_gap)
+  if not (eat_any(edit scanner, dashes) or eat_any(edit scanner, ["to"])) { return false }
+  skip_gap(edit scanner)
   true
 }

@@ -3,10 +3,10 @@
 import scan { Scanner }
 import unicode
 import ./codes { Code }
-import ./inches { digits, is_gap }
 import ./markings
 import ./phrases { Phrase, Token }
 import ./pressures { Unit }
+import ./scanning { dashes, digits, eat_run, is_boundary, is_gap, skip_gap, with_hyphens }
 import ./sizes { smallest_rim, widest_tire }
 
 // The markings, rim codes included, and what was skipped, each in the order that they were typed.
@@ -119,7 +119,7 @@ fn cut(text: Str) -> List<Piece> {
     rest = rest[typed.size..]
     follows_space = typed.chars.all(is_gap)
     if not follows_space {
-      previous = if typed.chars.all(phrases.is_boundary) { none } else { kind }
+      previous = if typed.chars.all(is_boundary) { none } else { kind }
     }
 
     if kind is :markings and edit pieces.last() is some(last) and last.kind is :markings {
@@ -149,7 +149,7 @@ fn first_piece(text: Str, before: Str, previous: Kind?, follows_space: Bool) -> 
   if not gap.is_empty() { return (:markings, gap) }
 
   run = eat_run(edit scanner)
-  if follows_space and (run == "-" or run == "–") and is_after_dividing_dash(scanner.rest) {
+  if follows_space and dashes.has(run) and is_after_dividing_dash(scanner.rest) {
     return (:divider, run)
   }
 
@@ -167,11 +167,6 @@ fn first_piece(text: Str, before: Str, previous: Kind?, follows_space: Bool) -> 
   (:markings, scanner.text_since(0))
 }
 
-// Consumes everything up to the next space or separator.
-fn eat_run(edit scanner: Scanner) -> Str {
-  scanner.eat_chars_while(char => not phrases.is_boundary(char))
-}
-
 // Whether this is a space, a whole number, an x and a width. The X of "28 - 622 X-King" isn't one.
 fn is_after_dividing_dash(text: Str) -> Bool {
   var scanner = scan.new(text)
@@ -179,7 +174,7 @@ fn is_after_dividing_dash(text: Str) -> Bool {
     return false
   }
 
-  _ = scanner.eat_chars_while(is_gap)
+  skip_gap(edit scanner)
   scanner.next().map(phrases.symbol) == :times and may_begin_with_number(scanner.rest)
 }
 
@@ -199,7 +194,7 @@ fn is_word(run: Str) -> Bool {
   if run.chars.any(char => is_numeral(char) or char == '\u{fffd}') { return false }
 
   // Punctuation divides names, apart from the dash of sew-up.
-  names = run.lower_ascii().replace("sew-up", "sewup").replace("sew–up", "sewup")
+  names = with_hyphens(run).lower_ascii().replace("sew-up", "sewup")
   run.char_list().count(unicode.is_letter) >= 2
     and not unicode.split_where(names, char => not unicode.is_letter(char)).any(is_never_skipped)
 }
@@ -293,7 +288,7 @@ fn last_phrase(text: Str) -> Phrase? {
 
 fn may_begin_with_number(text: Str) -> Bool {
   var scanner = scan.new(text)
-  _ = scanner.eat_chars_while(is_gap)
+  skip_gap(edit scanner)
   run = eat_run(edit scanner)
 
   // ETRTO and ISO have no tokens, and a number may follow them.

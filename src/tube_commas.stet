@@ -1,8 +1,9 @@
 // Tells a tube's decimal comma from one that divides markings, where it comes straight after what
 // looks like a fraction. It's a point in 26 x 3/4,8, and a divider in 26 x 1 1/2,40/47-584.
 
-import ./inches { digits }
+import ./inches
 import ./phrases { Token }
+import ./scanning { digits }
 import ./tube_markings { TubeMarking }
 
 // The widest tires, on fat bikes, are well under this many inches.
