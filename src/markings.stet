@@ -2,8 +2,8 @@
 
 import ./codes { Code }
 import ./inches { InchMeasure, Inches }
-import ./phrases { Letter, Token }
 import ./sizes { Millimeters }
+import ./tokens { Letter, Token }
 
 // In each kind of marking, a part is none if it was worn away or left out.
 pub type Marking = metric(Metric) | french(French) | inch(Inch) | lone(Lone) | code(Code)

@@ -1,3 +1,5 @@
+import ./phrases
+
 fn read(text: Str) -> Marking? {
   [phrase] = phrases.split(text) else panic("each case is one phrase")
   parse(phrase.tokens)

@@ -2,9 +2,9 @@
 
 import ./inches { FourPlaces, InchMeasure }
 import ./markings { French, Inch, Lone, Marking, Metric }
-import ./phrases { Token }
 import ./size_table { Entry, FrenchName, InchName, SizeTable }
 import ./sizes { TireSize }
+import ./tokens { Token }
 
 // Returns the sizes that every marking can mean, in the table's order.
 pub fn possible_sizes(table: SizeTable, markings: [Marking]) -> List<TireSize> {

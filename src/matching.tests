@@ -1,5 +1,6 @@
 import ./examples { example_table, spell }
 import ./phrases
+import ./tokens { Letter }
 
 fn sizes_for(text: Str) -> Text {
   parsed = phrases.split(text)
@@ -46,7 +47,7 @@ test sizes_for {
 }
 
 test "a letter only matches a name with that letter, and no letter matches any" {
-  letters: List<phrases.Letter?> = [none, :a, :b, :c, :d]
+  letters: List<Letter?> = [none, :a, :b, :c, :d]
   (typed, listed) = (each(letters), each(letters))
   entry = Entry {
     size: TireSize { width: 28, rim: 622 },

@@ -1,7 +1,5 @@
 fn phrase_texts(text: Str) -> List<Text> { split(text).map(phrase => phrase.text) }
 
-fn tokens_of(text: Str) -> List<Token> { split(text).flat_map(phrase => phrase.tokens) }
-
 test phrase_texts {
   " ; () "                        => []
   "26 x 1 3/8"                    => ["26 x 1 3/8"]
@@ -55,27 +53,4 @@ test "a slash after a range divides it from a marking that its last number can't
     ("700x18/25", " / ", "27 x 1"),
   )
   expect phrase_texts("{first}{divider}{second}") == [first, second]
-}
-
-test tokens_of {
-  "xX*"                  => [:times, :times, :times]
-  "700×28c"              => [:number(700), :times, :number(28), :letter(:c)]
-  "28 MM\u{a0}– ?"       => [:millimeters(28), :dash, :worn]
-  `26"`                  => [:inches(InchMeasure { notation: :whole, value: 26 })]
-  `622"`                 => [:other]
-  "0"                    => [:other]
-  "0622"                 => [:other]
-  "1000"                 => [:other]
-  "99999999999999999999" => [:other]
-  "é"                    => [:other]
-}
-
-test "each French letter is read as itself" {
-  expect tokens_of(each("ABCD", "abcd")) == [:letter(:a), :letter(:b), :letter(:c), :letter(:d)]
-}
-
-test "each inch mark is part of its number" {
-  mark = each("\"", "''", "”", "\u{2033}")
-  expect tokens_of("2{mark}") == [:inches(InchMeasure { notation: :whole, value: 2 })]
-  expect tokens_of("2.0{mark}") == [:inches(InchMeasure { notation: :decimal, value: 2 })]
 }

@@ -4,10 +4,11 @@ import scan { Scanner }
 import unicode
 import ./codes { Code }
 import ./markings
-import ./phrases { Phrase, Token }
+import ./phrases { Phrase }
 import ./pressures { Unit }
 import ./scanning { dashes, digits, eat_run, is_boundary, is_gap, skip_gap, with_hyphens }
 import ./sizes { smallest_rim, widest_tire }
+import ./tokens { Token, symbol }
 
 // The markings, rim codes included, and what was skipped, each in the order that they were typed.
 pub data Sidewall { markings: List<Phrase> = [], ignored: List<Text> = [] }
@@ -175,7 +176,7 @@ fn is_after_dividing_dash(text: Str) -> Bool {
   }
 
   skip_gap(edit scanner)
-  scanner.next().map(phrases.symbol) == :times and may_begin_with_number(scanner.rest)
+  scanner.next().map(symbol) == :times and may_begin_with_number(scanner.rest)
 }
 
 // A fraction or a decimal can't take one, and nor can a marking's rim, as in 37-622,85 psi.
@@ -223,7 +224,7 @@ fn may_be_in_marking(run: Str, before: Str, after: Str) -> Bool {
   // Otherwise any number will do in place of the marking.
   lead = if before.is_empty() { "" } else { "1 " }
   var previous: Token = :separator
-  for token in tokens_of("{lead}{run}") {
+  for token in token_kinds("{lead}{run}") {
     if not may_follow(previous, token) { return false }
     previous = token
   }
@@ -245,7 +246,7 @@ fn begins_with_lone_letter(run: Str) -> Bool {
   is_french_letter(first) and unicode.is_punctuation_or_symbol(second)
 }
 
-fn is_french_letter(char: Char) -> Bool { phrases.symbol(char) is :letter(_) }
+fn is_french_letter(char: Char) -> Bool { symbol(char) is :letter(_) }
 
 // Whether the text ends with a French marking that has no letter, and then only spaces. The marking
 // may be worn, as 650 x ? and ? x 35 are.
@@ -292,10 +293,8 @@ fn may_begin_with_number(text: Str) -> Bool {
   run = eat_run(edit scanner)
 
   // ETRTO and ISO have no tokens, and a number may follow them.
-  not run.is_empty() and (tokens_of(run).first()?.is_value() else true)
+  not run.is_empty() and (token_kinds(run).first()?.is_value() else true)
 }
 
 // Only the tokens' kinds are right. A 0 is read as a 1, since it may be the start of 0,90.
-fn tokens_of(run: Str) -> List<Token> {
-  phrases.split(run.replace("0", "1")).flat_map(phrase => phrase.tokens)
-}
+fn token_kinds(run: Str) -> List<Token> { phrases.tokens_of(run.replace("0", "1")) }

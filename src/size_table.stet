@@ -5,8 +5,9 @@ import unicode
 import ./codes { CodeIndex, Listing }
 import ./inches { InchMeasure, Inches }
 import ./markings { French, Inch }
-import ./phrases { Letter, Phrase }
+import ./phrases { Phrase }
 import ./sizes { Millimeters, TireSize, smallest_rim }
+import ./tokens { Letter }
 
 // The sizes that the workshop knows, each with the names that it's sold under, and its rim codes.
 pub type SizeTable { pub readonly entries: List<Entry>, pub readonly codes: CodeIndex }

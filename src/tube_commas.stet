@@ -2,7 +2,7 @@
 // looks like a fraction. It's a point in 26 x 3/4,8, and a divider in 26 x 1 1/2,40/47-584.
 
 import ./inches
-import ./phrases { Token }
+import ./phrases { tokens_of }
 import ./scanning { digits }
 import ./tube_markings { TubeMarking }
 
@@ -89,5 +89,3 @@ fn first_marking(text: Str) -> TubeMarking? {
 }
 
 fn last_phrase_text(text: Str) -> Text { phrases.split(text).last()?.text else "" }
-
-fn tokens_of(text: Str) -> List<Token> { phrases.split(text).flat_map(phrase => phrase.tokens) }

@@ -2,8 +2,9 @@
 
 import ./inches { InchMeasure, Inches }
 import ./markings { Inch }
-import ./phrases { Letter, Token }
+import ./phrases
 import ./sizes { Millimeters, smallest_rim, widest_tire }
+import ./tokens { Letter, Token }
 import ./tube_commas
 
 pub type TubeMarking =
