@@ -1,7 +1,9 @@
 import ./src/examples { example_table, spell }
 import ./src/inches { InchMeasure }
-import ./src/size_table { BadTable }
+import ./src/markings { Marking }
+import ./src/size_table { BadTable, Entry }
 import ./src/tube_markings
+import ./src/verdicts { Identified, Undecided, Unlisted }
 
 fn verdict_on(typed: Str) -> Text { describe(identify(example_table(), typed)) }
 
@@ -124,7 +126,9 @@ test "an inch mark after a decimal's places doesn't make them a diameter" {
 
 // The markings that `identify` and the table would go by, or none if they'd refuse the text.
 fn tire_markings(text: Str) -> List<Marking>? {
-  parse_all(phrases.split(text)) catch _ { none }
+  var parsed = List<Marking>()
+  for phrase in phrases.split(text) { parsed.push(try markings.parse(phrase.tokens)) }
+  parsed
 }
 
 fn expect_same_or_refused(typed: Str, meant: Str) {
