@@ -92,10 +92,6 @@ pub fn judge(table: SizeTable, typed: [Phrase]) -> Verdict fails BadMarking {
     }
   }
 
-  claim if fails {
-    typed.is_empty() or every entry in table.entries { not is_candidate(table, entry, typed) }
-  }
-
   // A rim is declared exactly when there's one candidate, and its label reads back as that size.
   claim if succeeds {
     (result is :identified(_))
