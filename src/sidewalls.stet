@@ -1,14 +1,15 @@
-// Picks out the markings from everything that's printed on a tire.
+// Cuts everything that's printed on a tire into pieces, and picks out its markings.
 
 import scan { Scanner }
 import unicode
 import ./codes { Code }
+import ./marking_parts { may_be_in_marking, may_begin_with_number }
 import ./markings
 import ./phrases { Phrase }
-import ./pressures { Unit }
-import ./scanning { dashes, digits, eat_run, is_boundary, is_gap, skip_gap, with_hyphens }
-import ./sizes { smallest_rim, widest_tire }
-import ./tokens { Token, symbol }
+import ./pressures
+import ./scanning { dashes, digits, eat_run, is_boundary, is_gap, skip_gap }
+import ./tokens { symbol }
+import ./words { is_numeral, is_word }
 
 // The markings, rim codes included, and what was skipped, each in the order that they were typed.
 pub data Sidewall { markings: List<Phrase> = [], ignored: List<Text> = [] }
@@ -155,8 +156,10 @@ fn first_piece(text: Str, before: Str, previous: Kind?, follows_space: Bool) -> 
   }
 
   if run.is_empty() { return (:markings, text.first_chars(1)) }  // This is a separator.
-  if code_or_word(run) is some(kind) and not may_be_in_marking(run, before, scanner.rest) {
-    return (kind, run)
+  if is_word(run, before, scanner.rest) { return (:word, run) }
+  if Code.read(run) is some(code)
+      and not may_be_in_marking(run, follows_marking: not before.is_empty(), scanner.rest) {
+    return (:code(code), run)
   }
 
   // Otherwise 26x1,75 psi would be a 26x1 and a pressure.
@@ -184,117 +187,3 @@ fn may_take_decimal_comma(run: Str) -> Bool {
   head = run.trim_end_chars(digits)
   head.is_empty() or (1 <= run.size - head.size <= 2 and head.bytes is not [.., '/' | '.'])
 }
-
-fn code_or_word(run: Str) -> Kind? {
-  if Code.read(run) is some(code) { return :code(code) }
-  if is_word(run) { :word } else { none }
-}
-
-fn is_word(run: Str) -> Bool {
-  // A byte that wasn't UTF-8 may have been a fraction.
-  if run.chars.any(char => is_numeral(char) or char == '\u{fffd}') { return false }
-
-  // Punctuation divides names, apart from the dash of sew-up.
-  names = with_hyphens(run).lower_ascii().replace("sew-up", "sewup")
-  run.char_list().count(unicode.is_letter) >= 2
-    and not unicode.split_where(names, char => not unicode.is_letter(char)).any(is_never_skipped)
-}
-
-// A tubular needs another kind of rim, and a unit belongs to a number.
-fn is_never_skipped(name: Str) -> Bool {
-  name is "tubular" | "tubulars" | "sewup" | "boyau" | "tubolare" | "mm"
-    or Unit.from_name(name) is not none
-}
-
-// A digit, or a sign such as ⅜.
-fn is_numeral(char: Char) -> Bool {
-  char.is_digit() or unicode.category(char) is :decimal_number | :other_number
-}
-
-// Whether this has a meaning where it stands, as ISO622 does, and the Cx of 700 Cx 28.
-fn may_be_in_marking(run: Str, before: Str, after: Str) -> Bool {
-  // Nothing tells the B of 650 x 35 B/TL from the start of a word, so it's left to be refused.
-  if begins_with_lone_letter(run) and awaits_letter(before) { return true }
-
-  // A marking that's whole has no place for these, so the CX of 700x23C CX is a word.
-  if run.lower_ascii() is "ax" | "bx" | "cx" | "dx" and ends_with_whole_marking(before) {
-    return false
-  }
-
-  // Otherwise any number will do in place of the marking.
-  lead = if before.is_empty() { "" } else { "1 " }
-  var previous: Token = :separator
-  for token in token_kinds("{lead}{run}") {
-    if not may_follow(previous, token) { return false }
-    previous = token
-  }
-
-  previous is not :times | :dash or may_begin_with_number(after)
-}
-
-fn may_follow(previous: Token, token: Token) -> Bool {
-  match token {
-    :letter(_) => previous.is_value()
-    :times | :dash => previous.is_value() or previous is :letter(_)
-    else => token is not :other
-  }
-}
-
-// Whether punctuation joins a letter from A to D to the rest, as in B/TL.
-fn begins_with_lone_letter(run: Str) -> Bool {
-  [first, second, ..] = run.char_list() else return false
-  is_french_letter(first) and unicode.is_punctuation_or_symbol(second)
-}
-
-fn is_french_letter(char: Char) -> Bool { symbol(char) is :letter(_) }
-
-// Whether the text ends with a French marking that has no letter, and then only spaces. The marking
-// may be worn, as 650 x ? and ? x 35 are.
-fn awaits_letter(text: Str) -> Bool {
-  phrase = last_phrase(text) else return false
-
-  // A phrase's text leaves out any ETRTO or ISO after it.
-  (bare, _) = unicode.split_suffix_where(text, is_gap)
-  if not bare.ends_with(phrase.text.last_bytes(1)) { return false }
-  match markings.parse(phrase.tokens) {
-    some(:french(french)) => french.letter is none
-    some(:lone(lone)) => match phrase.tokens {
-      [_, :times, :worn] => lone.number >= smallest_rim
-      [:worn, :times, _] => lone.number <= widest_tire
-      else => false
-    }
-    else => false
-  }
-}
-
-fn ends_with_whole_marking(text: Str) -> Bool {
-  phrase = last_phrase(text) else return false
-  match markings.parse_unworn(phrase.tokens) {
-    some(:metric(_)) => true
-    some(:french(french)) => french.width is not none and french.letter is not none
-    some(:inch(inch)) => not inch.widths.is_empty()
-    else => false
-  }
-}
-
-// No marking has two letters, so this only reads back that far, which keeps a long line fast.
-fn last_phrase(text: Str) -> Phrase? {
-  var start = text.size
-  for _ in 0..2 {
-    start = text.bytes[..start].find_last_where(byte => is_french_letter(Char(byte))) else 0
-  }
-
-  phrases.split(text.last_bytes(text.size - start)).last()
-}
-
-fn may_begin_with_number(text: Str) -> Bool {
-  var scanner = scan.new(text)
-  skip_gap(edit scanner)
-  run = eat_run(edit scanner)
-
-  // ETRTO and ISO have no tokens, and a number may follow them.
-  not run.is_empty() and (token_kinds(run).first()?.is_value() else true)
-}
-
-// Only the tokens' kinds are right. A 0 is read as a 1, since it may be the start of 0,90.
-fn token_kinds(run: Str) -> List<Token> { phrases.tokens_of(run.replace("0", "1")) }

@@ -74,6 +74,12 @@ test sorted_out {
   "Kenda 20 x 2, 20"         => "20 x 2, 20! | [Kenda]"
 }
 
+test "a run that follows a marking's number may have its unit, and may lead to a zero" {
+  expect sorted_out("Kenda 700 mmx 28") == "700 mmx 28 | [Kenda]"
+  expect sorted_out("Kenda; mmx 28") == "28! | [Kenda] | [mmx]"
+  expect sorted_out("Kenda; 700 CX 0") == "700 CX 0! | [Kenda]"
+}
+
 test "a pressure divides markings as a semicolon does, and so does a slash after it" {
   before = each(" ", "\u{a0}", ";", ", ", " (", "\n")
   after = each(" ", ",", ")", "\r\n", "/", " / ", " /")
@@ -129,11 +135,11 @@ test "a code that's mistyped or not set off is never skipped" {
   expect read("37-590; {text}").markings.any(phrase => markings.parse(phrase.tokens) is none)
 }
 
-const marking_parts: List<Text> = [
+const bits_of_markings: List<Text> = [
   "28", "622", "1", "0,9", "3/8", "x", "C", "-", "/", "?", "mm", "ISO", ",", " ", " - ",
 ]
 
-const other_parts: List<Text> = ["Kenda", "to", "S6", "psi", "bar", ".", ";", "(", "\n", "⅜", "\""]
+const other_bits: List<Text> = ["Kenda", "to", "S6", "psi", "bar", ".", ";", "(", "\n", "⅜", "\""]
 
 // Calls `check` with every text that's made of `start` and up to `count` more parts.
 fn for_each_text(start: Str, parts: [Text], count: Int, check: fn(Str)) {
@@ -149,7 +155,7 @@ fn for_each_text(start: Str, parts: [Text], count: Int, check: fn(Str)) {
 // The words beside the text keep `cut` from taking its shortcut.
 test "markings that need no sidewall are read the same between words" {
   start = each("", "28 ", "700 ", "700C ", "28 x ", "700 x 28 ", "? ")
-  for_each_text(start, marking_parts, 4, text => {
+  for_each_text(start, bits_of_markings, 4, text => {
     found = phrases.split(text)
     if found.all(phrase => markings.parse(phrase.tokens) is not none) {
       expect read("Kenda; {text}; 55 psi")
@@ -159,7 +165,7 @@ test "markings that need no sidewall are read the same between words" {
 }
 
 test "words and pressures at either end of any line change nothing else" (choices: List<u8>) {
-  parts = marking_parts + other_parts + [" ", " ", " ", "26 x 1 3/8", "55 psi"]
+  parts = bits_of_markings + other_bits + [" ", " ", " ", "26 x 1 3/8", "55 psi"]
   text = choices.map(choice => parts[Int(choice) % parts.size]).join("")
   alone = read(text)
   for skipped in ["Kenda", "to", "CX", "35 psi", "2-4 bar"] {

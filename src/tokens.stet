@@ -192,6 +192,8 @@ pub fn symbol(char: Char) -> Token {
   }
 }
 
+pub fn is_french_letter(char: Char) -> Bool { symbol(char) is :letter(_) }
+
 fn eat_inch_mark(edit scanner: Scanner) -> Bool {
   claim follows(scanner, old scanner)
   claim if result {
