@@ -19,6 +19,11 @@ pub fn is_separator(char: Char) -> Bool { char is ';' | ',' | '(' | ')' | '\n' }
 // A space or a separator, which sets off a word, a pressure or a code on a sidewall.
 pub fn is_boundary(char: Char) -> Bool { char.is_space() or is_separator(char) }
 
+pub fn last_char(text: Str) -> Char? {
+  var rest = text
+  rest.next_back()
+}
+
 pub fn skip_gap(edit scanner: Scanner) {
   claim follows(scanner, old scanner)
 

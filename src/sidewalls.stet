@@ -7,7 +7,7 @@ import ./marking_parts { may_be_in_marking, may_begin_with_number }
 import ./markings
 import ./phrases { Phrase }
 import ./pressures
-import ./scanning { dashes, digits, eat_run, is_boundary, is_gap, skip_gap }
+import ./scanning { dashes, digits, eat_run, is_gap, is_separator, last_char, skip_gap }
 import ./tokens { symbol }
 import ./words { is_numeral, is_word }
 
@@ -73,10 +73,11 @@ fn read_markings(text: Str, follows_word: Bool, precedes_word: Bool) -> List<Phr
 }
 
 fn is_just_number(phrase: Phrase) -> Bool {
-  phrase.tokens.size == 1 and phrase.text.char_list().last() is some(char) and is_numeral(char)
+  phrase.tokens.size == 1 and last_char(phrase.text) is some(char) and is_numeral(char)
 }
 
 // Whatever isn't known to be something else is taken for markings, so it's read or refused.
+// That includes spaces and separators, and no two pieces of markings are side by side.
 type Kind = markings | code(Code) | word | pressure | divider
 
 type Piece { kind: Kind, text: Text }
@@ -105,25 +106,14 @@ fn cut(text: Str) -> List<Piece> {
   // This is what makes sure that text which `identify` accepts is read the same way.
   if is_all_markings(text) { return [Piece { kind: :markings, text }] }
 
-  var pieces = List<Piece>(), rest = text, previous: Kind? = none, follows_space = false
+  var pieces = List<Piece>(), rest = text
   while not rest.is_empty() {
     invariant pieces.flat_map(piece => piece.text.bytes) + rest.bytes == text.bytes
     invariant every piece in pieces { piece.kind.may_be_spelled(piece.text) }
     decreases rest.size
 
-    before = if previous == :markings and pieces.last() is some(piece) {
-      piece.text[..]
-    } else {
-      ""
-    }
-
-    (kind, typed) = first_piece(rest, before, previous, follows_space)
+    (kind, typed) = first_piece(rest, pieces)
     rest = rest[typed.size..]
-    follows_space = typed.chars.all(is_gap)
-    if not follows_space {
-      previous = if typed.chars.all(is_boundary) { none } else { kind }
-    }
-
     if kind is :markings and edit pieces.last() is some(last) and last.kind is :markings {
       last.text.add(typed)
     } else {
@@ -134,16 +124,15 @@ fn cut(text: Str) -> List<Piece> {
   pieces
 }
 
-// Returns what the text begins with, and its kind. `previous` is the kind of what came before,
-// apart from spaces, or none after a separator. `before` is its text, if it's markings.
-fn first_piece(text: Str, before: Str, previous: Kind?, follows_space: Bool) -> (Kind, Str) {
+// Returns what the text begins with, and its kind, which may depend on the pieces before it.
+fn first_piece(text: Str, earlier: [Piece]) -> (Kind, Str) {
   from text
 
   claim text.starts_with(result.1) and text.is_boundary(result.1.size)
   claim text.is_empty() or not result.1.is_empty()
   claim result.0.may_be_spelled(result.1)
 
-  if previous == :pressure and text.starts_with("/") { return (:divider, "/") }
+  if text.starts_with("/") and neighbor(earlier)?.kind == :pressure { return (:divider, "/") }
   if pressures.leading(text) is some(pressure) { return (:pressure, pressure) }
 
   var scanner = scan.new(text)
@@ -151,11 +140,12 @@ fn first_piece(text: Str, before: Str, previous: Kind?, follows_space: Bool) -> 
   if not gap.is_empty() { return (:markings, gap) }
 
   run = eat_run(edit scanner)
-  if follows_space and dashes.has(run) and is_after_dividing_dash(scanner.rest) {
+  if run.is_empty() { return (:markings, text.first_chars(1)) }  // This is a separator.
+  if dashes.has(run) and ends_with_gap(earlier) and is_after_dividing_dash(scanner.rest) {
     return (:divider, run)
   }
 
-  if run.is_empty() { return (:markings, text.first_chars(1)) }  // This is a separator.
+  before = neighboring_markings(earlier)
   if is_word(run, before, scanner.rest) { return (:word, run) }
   if Code.read(run) is some(code)
       and not may_be_in_marking(run, follows_marking: not before.is_empty(), scanner.rest) {
@@ -169,6 +159,23 @@ fn first_piece(text: Str, before: Str, previous: Kind?, follows_space: Bool) -> 
   }
 
   (:markings, scanner.text_since(0))
+}
+
+// The last piece that isn't just spaces, unless a separator has ended it.
+fn neighbor(earlier: [Piece]) -> read Piece? {
+  last = try earlier.last()
+  (bare, _) = unicode.split_suffix_where(last.text, is_gap)
+  char = last_char(bare) else return earlier.get(earlier.size - 2)
+  if is_separator(char) { none } else { last }
+}
+
+// The neighbor's text if it's markings, and otherwise nothing.
+fn neighboring_markings(earlier: [Piece]) -> Str {
+  if neighbor(earlier) is some(piece) and piece.kind is :markings { piece.text } else { "" }
+}
+
+fn ends_with_gap(earlier: [Piece]) -> Bool {
+  earlier.last() is some(piece) and last_char(piece.text) is some(char) and is_gap(char)
 }
 
 // Whether this is a space, a whole number, an x and a width. The X of "28 - 622 X-King" isn't one.
