@@ -2,7 +2,7 @@ import ./src/examples { example_table, spell }
 import ./src/inches { InchMeasure }
 import ./src/markings { Marking }
 import ./src/size_table { BadTable, Entry }
-import ./src/tube_markings
+import ./src/tube_text
 import ./src/verdicts { Identified, Undecided, Unlisted }
 
 fn verdict_on(typed: Str) -> Text { describe(identify(example_table(), typed)) }
@@ -134,8 +134,8 @@ fn tire_markings(text: Str) -> List<Marking>? {
 fn expect_same_or_refused(typed: Str, meant: Str) {
   expect tire_markings(typed) is none or tire_markings(typed) == tire_markings(meant)
 
-  tube = tube_markings.parse_all(typed)
-  expect tube is none or tube == tube_markings.parse_all(meant)
+  tube = tube_text.parse_all(typed)
+  expect tube is none or tube == tube_text.parse_all(meant)
 }
 
 test "however a fraction is spaced or joined, it's never read as anything else" {
@@ -146,7 +146,7 @@ test "however a fraction is spaced or joined, it's never read as anything else" 
       typed = "{whole}{if whole == "" { "" } else { joint }}{numerator}{slash}{denominator}"
       meant = "{whole} {numerator}/{denominator}"
       for shape in ["28 x W", "28 x W x 1 3/8", "28 x 1/4-W", "28 x W-3 1/2", "28 x W 37-622"] {
-        expect tube_markings.parse_all(shape.replace("W", meant)) is not none
+        expect tube_text.parse_all(shape.replace("W", meant)) is not none
         expect_same_or_refused(shape.replace("W", typed), shape.replace("W", meant))
       }
     }
@@ -407,7 +407,7 @@ test "a semicolon keeps a number apart from a word" {
 test "only a sidewall has words and codes" {
   expect identify(example_table(), "26 x 1 3/8; EA3") fails :unreadable("EA3")
   expect identify(example_table(), "Kenda 700x28C") fails :unreadable(_)
-  expect tube_markings.parse_all("Kenda 700x28-32C") is none
+  expect tube_text.parse_all("Kenda 700x28-32C") is none
 }
 
 fn codes_for(table: SizeTable, typed: Str) -> Text {

@@ -2,10 +2,8 @@
 
 import ./inches { InchMeasure, Inches }
 import ./markings { Inch }
-import ./phrases
 import ./sizes { Millimeters, smallest_rim, widest_tire }
 import ./tokens { Letter, Token }
-import ./tube_commas
 
 pub type TubeMarking =
   | metric(MetricRange)
@@ -26,34 +24,6 @@ pub data FrenchRange { diameter: Millimeters, widths: Span, letter: Letter? }
 
 // Such as 26 x 1.75-2.125. The widths are its ends, and any between that add a notation.
 pub data InchRange { diameter: Inches, widths: List<InchMeasure> }
-
-// Returns all the markings of one tube, or none if it has none or any of them can't be read.
-pub fn parse_all(typed: [u8]) -> List<TubeMarking>? {
-  spec found = phrases.split(tube_commas.with_points(typed).utf8_lossy())
-
-  // No marking is skipped, since the one that's lost could be the metric one that settles the rim.
-  claim if result is some(tube) {
-    every phrase in found {
-      parse(phrase.tokens) is some(own) and every marking in own { tube.has(marking) }
-    }
-  }
-
-  claim if result is some(tube) {
-    every marking in tube {
-      any phrase in found { parse(phrase.tokens) is some(own) and own.has(marking) }
-    }
-  }
-
-  claim (result is none)
-    == (found.is_empty() or any phrase in found { parse(phrase.tokens) is none })
-
-  var parsed = List<TubeMarking>()
-  for phrase in phrases.split(tube_commas.with_points(typed).utf8_lossy()) {
-    parsed.append(try parse(phrase.tokens))
-  }
-
-  if parsed.is_empty() { none } else { parsed }
-}
 
 spec fn are_among(widths: [InchMeasure], tokens: [Token]) -> Bool {
   every width in widths {

@@ -6,6 +6,7 @@ import ./size_table { Entry, InchName, SizeTable }
 import ./sizes { TireSize }
 import ./tube_markings { FrenchRange, InchRange, TubeMarking }
 import ./tube_rules
+import ./tube_text
 
 // Positions in the stock that was searched. A tube that's in none of these doesn't fit.
 pub data Tubes {
@@ -18,7 +19,7 @@ pub data Tubes {
 // such as "700x28-32C; 27 x 1 1/8-1 1/4".
 export fn find_tubes(table: SizeTable, size: TireSize, stock: [[u8]]) -> Tubes {
   spec entry = table.entry_for(size)
-  spec printed = stock.map(typed => tube_markings.parse_all(typed))
+  spec printed = stock.map(typed => tube_text.parse_all(typed))
 
   claim every at: Size {
     result.suitable.has(at)
@@ -56,13 +57,13 @@ spec fn is_rising(positions: [Size]) -> Bool {
 type Fit = suitable | doubtful | unsuitable | unreadable
 
 fn fit_of(table: SizeTable, tire: Entry, typed: [u8]) -> Fit {
-  spec printed = tube_markings.parse_all(typed) else []
+  spec printed = tube_text.parse_all(typed) else []
 
   claim (result is :suitable) == tube_rules.is_suitable(table, tire, printed)
   claim (result is :doubtful) == tube_rules.is_doubtful(table, tire, printed)
-  claim (result is :unreadable) == (tube_markings.parse_all(typed) is none)
+  claim (result is :unreadable) == (tube_text.parse_all(typed) is none)
 
-  tube = tube_markings.parse_all(typed) else return :unreadable
+  tube = tube_text.parse_all(typed) else return :unreadable
 
   // A metric marking settles what the others on the same tube mean.
   if tube.any(marking => marking is :metric(_)) {
@@ -147,7 +148,7 @@ pub proof fn range_keeps_its_letter(range: FrenchRange, tire: Entry) {
 pub proof fn one_marking_suits_one_rim(table: SizeTable, typed: [u8], a: Entry, b: Entry) {
   require table.entries.has(a), table.entries.has(b)
 
-  claim if tube_markings.parse_all(typed) is some([marking])
+  claim if tube_text.parse_all(typed) is some([marking])
       and marking is not :metric(_)
       and fit_of(table, a, typed) is :suitable
       and fit_of(table, b, typed) is :suitable {
