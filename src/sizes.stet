@@ -13,6 +13,9 @@ pub const smallest_rim = 90
 // The widest tires, on fat bikes, are well under this many millimeters.
 pub const widest_tire = 150
 
+// The same limit, rounded up to whole inches.
+pub const widest_tire_in_inches = (widest_tire * 10).ceil_div(254)
+
 // A tire's width, and the diameter of the rim where the tire's bead sits.
 pub data TireSize { width: Millimeters, rim: Millimeters } where width < rim
 

@@ -1,13 +1,12 @@
 // Tells a tube's decimal comma from one that divides markings, where it comes straight after what
 // looks like a fraction. It's a point in 26 x 3/4,8, and a divider in 26 x 1 1/2,40/47-584.
 
-import ./inches
+import ./inches { FourPlaces }
 import ./phrases { tokens_of }
 import ./scanning { digits }
+import ./sizes { widest_tire_in_inches }
+import ./tokens { Token }
 import ./tube_markings { TubeMarking }
-
-// The widest tires, on fat bikes, are well under this many inches.
-const widest_in_inches = 6
 
 // Returns the tube with a point for each such comma that's a decimal one.
 pub fn with_points(typed: [u8]) -> List<u8> {
@@ -16,23 +15,14 @@ pub fn with_points(typed: [u8]) -> List<u8> {
     result[at] == byte or (result[at] == '.' and is_comma_between_digits(typed, at))
   }
 
-  // `before` is the text up to the comma, from no later than where its marking begins.
-  var pointed = copy typed, comma = next_in_doubt(typed, 0), before = ""
-  before.add(typed[..comma].utf8_lossy())
+  var pointed = copy typed, comma = next_in_doubt(typed, 0)
+  var before: Text = typed[..comma].utf8_lossy()
   while comma < typed.size {
     next = next_in_doubt(typed, comma + 1)
     after = typed[comma + 1..next].utf8_lossy()
-
-    // A new marking needs an x or a dash. Without one the widths go on, and aren't read again.
-    may_divide = tokens_of(after).any(token => token is :times | :dash)
-    if may_divide { before = last_phrase_text(before) }
-    if has_joint_after_number(after) or (may_divide and not is_point(before, after)) {
-      before = after
-    } else {
-      pointed[comma] = '.'
-      before.add(".{after}")
-    }
-
+    joined = join_at_point(before, after)
+    if joined is not none { pointed[comma] = '.' }
+    before = joined else after
     comma = next
   }
 
@@ -60,28 +50,49 @@ fn next_in_doubt(typed: [u8], start: Size) -> Size {
   typed.size
 }
 
-// Whether the first number has an x or a dash after it, as in 700x23C and 23-622.
-fn has_joint_after_number(text: Str) -> Bool {
-  after_digits = text.trim_start_chars(digits)
+// Settles one comma. If it's a point, this returns the marking that it's in, carried on to the end
+// of `after`. If it divides markings, this returns none.
+// `before` has all of that marking up to the comma, and `after` runs to the next comma in doubt.
+fn join_at_point(take before: Text, after: Str) -> Text? {
+  following = tokens_of(after)
+  if begins_marking(after, following) { return none }
 
-  // The dash of 25-3/4 is inside a token.
-  if after_digits.starts_with("-") { return true }
+  // A new marking needs an x or a dash, so without one the widths just go on. Adding to them in
+  // place, and not reading them again, keeps a long range fast.
+  if not following.any(token => token is :times | :dash) {
+    before.add(".{after}")
+    return before
+  }
 
-  // A diameter such as 27,5 has one place, so the first number of 8,26 x 2 is just the 8.
-  if after_digits.bytes is [',', '0'..='9', '0'..='9', ..] { return false }
-  tokens_of(text) is [_, :times | :dash, ..]
-}
-
-// Whether the comma between these is a point. `marking` is just the one that comes before it.
-fn is_point(marking: Str, after: Str) -> Bool {
-  if first_marking("{marking}.{after}") is not none { return true }
+  marking = last_phrase_text(before)
+  joined = "{marking}.{after}"
+  if first_marking(joined) is not none { return joined }
 
   // 26 x 3/4.8 / 100/120-559 is unreadable, since either slash could be the divider. With a comma
   // it has to be too, or the 8 would be a width. But no tire is as wide as 28 x 7/8.18.
   (places, _) = after.cut('/')
-  tokens_of(after) is [_, :slash, ..]
-    and first_marking("{marking}.{places}") is some(:inch(range))
-    and range.widths.all(width => width.value < widest_in_inches)
+  if following is [_, :slash, ..] and is_real_inch_range("{marking}.{places}") { return joined }
+  none
+}
+
+// Whether the first number has an x or a dash after it, as in 700x23C and 23-622.
+fn begins_marking(text: Str, tokens: [Token]) -> Bool {
+  has_hyphen_after_digits(text)
+    or (tokens is [_, :times | :dash, ..] and not has_divider_after_digits(text))
+}
+
+// The tokens don't show the dash of 1-3/4, which they take for one number.
+fn has_hyphen_after_digits(text: Str) -> Bool { text.trim_start_chars(digits).starts_with("-") }
+
+// The tokens take the 8,26 of 8,26 x 2 for one number too, but a diameter such as 27,5 has just one
+// place. So its first number is the 8, which has no x after it.
+fn has_divider_after_digits(text: Str) -> Bool {
+  text.trim_start_chars(digits).bytes is [',', '0'..='9', '0'..='9', ..]
+}
+
+fn is_real_inch_range(text: Str) -> Bool {
+  first_marking(text) is some(:inch(range))
+    and range.widths.all(width => width.value < FourPlaces(widest_tire_in_inches))
 }
 
 fn first_marking(text: Str) -> TubeMarking? {

@@ -70,15 +70,23 @@ test "another comma may come straight after the decimal" {
     and parse_all("26 x 3/4,8,{second}") == found
 }
 
-test "so a range is unreadable if it goes on from such a comma with a dash" {
-  expect parse_all(each("26 x 1/2,25-2,5", "26 x 1/2,25-3/4,8")) is none
+test "a comma divides markings before a number and a dash, even if a point would be readable" {
+  expect parse_all("15/16.5-20 x 2")?.size == 3
+  expect parse_all("15/16,5-20 x 2") is none
+}
+
+test "a range of widths with a slash and then a dash is unreadable, with commas or with points" {
+  expect parse_all(each("26 x 1/2#25-2#5", "26 x 1/2#25-3/4#8").replace("#", each(",", ".")))
+    is none
 }
 
 test "a comma before a range of metric widths is a point if a tube could be read that way" {
   expect parse_all("28 x 7/8,18/25-622") == parse_all("28 x 7/8.18; 25-622")
 }
 
-test "failing that, it only divides markings if a point would make no real tire's width" {
+test "a comma before three metric widths only divides markings if a point would be too wide" {
   expect parse_all("28 x 7/8,18/23/25-622") == parse_all("28 x 7/8; 18/23/25-622")
   expect parse_all("28 x 3/4,18/23/25-622") is none
 }
+
+expect widest_tire_in_inches == 6

@@ -126,10 +126,6 @@ test "a semicolon mends a tube whose comma could be a point" {
   expect lists_for("26 x 1-1/2;40/44/47-584") == "40-584 []"
 }
 
-test "a range of widths with a slash and then a dash is unreadable" {
-  expect lists_for("26 x 1/2.25-2.5") == "unreadable"
-}
-
 test "a French diameter after a rim makes a range of rims" {
   expect lists_for("37-590/650") == "37-622 37-642 37-597 37-590 []"
 }
