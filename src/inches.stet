@@ -154,5 +154,5 @@ fn eat_loose_fraction(edit scanner: Scanner) -> Bool {
 }
 
 fn is_joint(char: Char) -> Bool {
-  is_gap(char) or is_dash(char) or char is '.' | ',' | '"' | '\'' | '”' | '\u{2033}'
+  char is '.' | ',' | '"' | '\'' | '”' | '\u{2033}' or is_dash(char) or is_gap(char)
 }

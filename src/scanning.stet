@@ -24,7 +24,7 @@ pub fn last_char(text: Str) -> Char? {
   rest.next_back()
 }
 
-pub fn skip_gap(edit scanner: Scanner) {
+pub inline fn skip_gap(edit scanner: Scanner) {
   claim follows(scanner, old scanner)
 
   _ = scanner.eat_chars_while(is_gap)
