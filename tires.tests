@@ -1,33 +1,26 @@
-import ./src/examples { example_table, spell }
+import ./src/helpers { answer, example_table, no_hint, spell }
 import ./src/inches { InchMeasure }
 import ./src/markings { Marking }
 import ./src/size_table { BadTable, Entry }
 import ./src/tube_text
-import ./src/verdicts { Identified, Undecided, Unlisted }
+import ./src/verdicts { Identified, Undecided }
 
-fn verdict_on(typed: Str) -> Text { describe(identify(example_table(), typed)) }
-
-fn describe(verdict: Verdict) -> Text {
-  match verdict {
-    :identified(tire) => "{spell([tire.size])} labeled {tire.label}"
-    :undecided(choices) => "{spell(choices.sizes)} on {choices.rims}"
-    :conflicting(readings) =>
-      readings.map(each => "{each.marking} is {spell(each.sizes)}").join(", but ")
-  }
+test "a tire is labeled, undecided or conflicting, by what all its markings mean" {
+  (typed, expected) = each(
+    ("700x28C", "28-622 labeled ETRTO 28-622"),
+    ("26 x 1 3/8; 650A", "37-590 labeled ETRTO 37-590"),
+    ("37-622 (28 x 1⅜ x 1 5/8 / 700x35C)", "37-622 labeled ETRTO 37-622"),
+    ("26 x 1 3/8", "37-597 37-590 on [590, 597]"),
+    ("26 x 1 3/8; 26 x 1 3/8", "37-597 37-590 on [590, 597]"),
+    ("700x35C", "35-622 37-622 on [622]"),
+    ("26 x 1.75; 26 x 1 3/4", "26 x 1.75 is 47-559, but 26 x 1 3/4 is 47-571"),
+    (
+      "28-622; 700x28C; 27 x 1 1/8",
+      "28-622 is 28-622, but 700x28C is 28-622, but 27 x 1 1/8 is 28-630",
+    ),
+  )
+  expect answer(:tire, typed) == expected
 }
-
-test verdict_on {
-  "700x28C"                            => "28-622 labeled ETRTO 28-622"
-  "26 x 1 3/8; 650A"                   => "37-590 labeled ETRTO 37-590"
-  "37-622 (28 x 1⅜ x 1 5/8 / 700x35C)" => "37-622 labeled ETRTO 37-622"
-  "26 x 1 3/8"                         => "37-597 37-590 on [590, 597]"
-  "26 x 1 3/8; 26 x 1 3/8"             => "37-597 37-590 on [590, 597]"
-  "700x35C"                            => "35-622 37-622 on [622]"
-  "26 x 1.75; 26 x 1 3/4"              => "26 x 1.75 is 47-559, but 26 x 1 3/4 is 47-571"
-  "28-622; 700x28C; 27 x 1 1/8"        => "28-622 is 28-622, but 700x28C is 28-622, but 27 x 1 1/8 is 28-630"
-}
-
-fn no_hint(marking: Str) -> Unlisted { Unlisted { marking, closest: [] } }
 
 test "a marking that can't be used is never skipped" {
   table = example_table()
@@ -80,12 +73,12 @@ test "a repeated width doesn't match a name with another width" {
   expect identify(example_table(), typed) fails :not_in_table(no_hint(typed))
 
   table = SizeTable.read("size,markings\n47-622,28 x 1 5/8 x 1 3/4\n44-622,28 x 1 5/8 x 1 5/8")
-  expect describe(identify(table, "28 x 1 5/8 x 1 5/8")) == "44-622 labeled ETRTO 44-622"
-  expect describe(identify(table, "28 x 1 5/8")) == "47-622 44-622 on [622]"
+  expect answer(:tire, "28 x 1 5/8 x 1 5/8", table) == "44-622 labeled ETRTO 44-622"
+  expect answer(:tire, "28 x 1 5/8", table) == "47-622 44-622 on [622]"
 }
 
 test "two widths may come in either order, or with one worn away" {
-  expect verdict_on(each("28 x 1 1/8 x 1 5/8", "28 x 1 1/8 x ?", "28 x 1 1/8"))
+  expect answer(:tire, each("28 x 1 1/8 x 1 5/8", "28 x 1 1/8 x ?", "28 x 1 1/8"))
     == "28-622 labeled ETRTO 28-622"
 }
 
@@ -109,14 +102,14 @@ test "a comma may be a decimal point, but a semicolon isn't" {
 
 test "a comma with no space after it joins two names in the table into one" {
   rows = "size,markings\n50-559,\"26 x 2,26 x 2.00\"\n50-584,26 x 2"
-  expect describe(identify(SizeTable.read(rows), "26 x 2")) == "50-584 labeled ETRTO 50-584"
-  expect describe(identify(SizeTable.read(rows.replace("2,26", "2, 26")), "26 x 2"))
+  expect answer(:tire, "26 x 2", SizeTable.read(rows)) == "50-584 labeled ETRTO 50-584"
+  expect answer(:tire, "26 x 2", SizeTable.read(rows.replace("2,26", "2, 26")))
     == "50-559 50-584 on [559, 584]"
 }
 
 test "a size whose rim has lost a digit still loads, and is put on the label" {
   table = SizeTable.read("size,markings\n37-59,26 x 1 3/8")
-  expect describe(identify(table, "26 x 1 3/8")) == "37-59 labeled ETRTO 37-59"
+  expect answer(:tire, "26 x 1 3/8", table) == "37-59 labeled ETRTO 37-59"
 }
 
 test "an inch mark after a decimal's places doesn't make them a diameter" {
@@ -173,7 +166,7 @@ test "bytes that aren't UTF-8 are refused" {
 test "the order of the markings doesn't change the sizes" {
   pool = ["26", "26 x 1 3/8", "650A", "?-590", "37mm"]
   (first, second) = (each(pool), each(pool))
-  expect verdict_on("{first}; {second}") == verdict_on("{second}; {first}")
+  expect answer(:tire, "{first}; {second}") == answer(:tire, "{second}; {first}")
 }
 
 fn spell_width(width: InchMeasure) -> Text {
@@ -239,7 +232,8 @@ test "no two markings from a tire, however worn, rule out its real size" {
 test "a width that's left by itself doesn't get the tire labeled for another rim" {
   // These are what's left of 28-630 or 28x630, and of 27 x 1 1/8.
   typed = each("28", "ETRTO 28", "28 x ?")
-  expect verdict_on("{typed}; ? x 1 1/8") == "28-630 28-622 28-451 28-406 on [406, 451, 622, 630]"
+  expect answer(:tire, "{typed}; ? x 1 1/8")
+    == "28-630 28-622 28-451 28-406 on [406, 451, 622, 630]"
 }
 
 test "a fat tire's width isn't only taken for a diameter" {
@@ -276,35 +270,31 @@ test read_label {
   ""              => none
 }
 
-fn sidewall_of(typed: Str) -> SidewallVerdict { identify_sidewall(example_table(), typed) }
-
-fn verdict_on_sidewall(typed: Str) -> Text {
-  answer = sidewall_of(typed)
-  ([describe(answer.verdict)] + answer.ignored).join("; ")
-}
-
-test verdict_on_sidewall {
-  "Kenda 26 x 1 3/8 55 PSI"          => "37-597 37-590 on [590, 597]; Kenda; 55 PSI"
-  "26 x 1 3/8; 35 psi"               => "37-597 37-590 on [590, 597]; 35 psi"
-  "700x28C 200 psi"                  => "28-622 labeled ETRTO 28-622; 200 psi"
-  "26 x 1 3/8; 35"                   => "37-590 labeled ETRTO 37-590"
-  "26 x 1 3/8 E.A.3"                 => "37-590 labeled ETRTO 37-590"
-  "26 x 1 3/8 to fit Schwinn s6 rim" => "37-597 labeled ETRTO 37-597; to; fit; Schwinn; rim"
-  "26 x 1 1/4 S-6"                   => "32-597 labeled ETRTO 32-597"
-  "EA3"                              => "32-590 37-590 on [590]"
-  "26 x 1 3/4 S-7"                   => "47-571 labeled ETRTO 47-571"
-  "37-590 S-6"                       => "37-590 is 37-590, but S-6 is 32-597 37-597"
-  "EA3 EA1"                          => "EA3 is 32-590 37-590, but EA1 is 32-597 37-597"
-  "700 x 28 mm"                      => "28-622 labeled ETRTO 28-622"
-  "26 x 1.75 Kenda 26 x 1¾"          => "26 x 1.75 is 47-559, but 26 x 1¾ is 47-571; Kenda"
+test "a sidewall gets the verdict of its markings and codes" {
+  (typed, expected) = each(
+    ("Kenda 26 x 1 3/8 55 PSI", "37-597 37-590 on [590, 597]; Kenda; 55 PSI"),
+    ("26 x 1 3/8; 35 psi", "37-597 37-590 on [590, 597]; 35 psi"),
+    ("700x28C 200 psi", "28-622 labeled ETRTO 28-622; 200 psi"),
+    ("26 x 1 3/8; 35", "37-590 labeled ETRTO 37-590"),
+    ("26 x 1 3/8 E.A.3", "37-590 labeled ETRTO 37-590"),
+    ("26 x 1 3/8 to fit Schwinn s6 rim", "37-597 labeled ETRTO 37-597; to; fit; Schwinn; rim"),
+    ("26 x 1 1/4 S-6", "32-597 labeled ETRTO 32-597"),
+    ("EA3", "32-590 37-590 on [590]"),
+    ("26 x 1 3/4 S-7", "47-571 labeled ETRTO 47-571"),
+    ("37-590 S-6", "37-590 is 37-590, but S-6 is 32-597 37-597"),
+    ("EA3 EA1", "EA3 is 32-590 37-590, but EA1 is 32-597 37-597"),
+    ("700 x 28 mm", "28-622 labeled ETRTO 28-622"),
+    ("26 x 1.75 Kenda 26 x 1¾", "26 x 1.75 is 47-559, but 26 x 1¾ is 47-571; Kenda"),
+  )
+  expect answer(:sidewall, typed) == expected
 }
 
 test "a whole sidewall is read, with its words and pressures in order and as typed" {
   typed = "Schwalbe Marathon 37-622 (28 x 1.40 - 700x35C) Max. 6,0 bar/85 psi"
-  expect verdict_on_sidewall(typed)
+  expect answer(:sidewall, typed)
     == "37-622 labeled ETRTO 37-622; Schwalbe; Marathon; Max.; 6,0 bar; 85 psi"
   expect identify(example_table(), typed) fails :unreadable("Schwalbe Marathon")
-  expect verdict_on_sidewall("26 x 1 3/8 inflate 35 to 55psi (240-380 kPa)")
+  expect answer(:sidewall, "26 x 1 3/8 inflate 35 to 55psi (240-380 kPa)")
     == "37-597 37-590 on [590, 597]; inflate; 35 to 55psi; 240-380 kPa"
 }
 
@@ -321,13 +311,13 @@ test "a sidewall is unreadable if skipping part of it could give a wrong size" {
     ("7OOx28C 28-622", "7OOx28C"),
     ("26 x 1 ⅜in", "26 x 1 ⅜in"),
   )
-  expect sidewall_of(typed) fails :unreadable("{named}")
+  expect answer(:sidewall, typed) fails :unreadable("{named}")
 }
 
 test "a sidewall may be labeled wrongly if it has a length, a worn code or a spaced decimal" {
-  expect verdict_on_sidewall("26 x 1 3/8 valve 35mm") == "37-590 labeled ETRTO 37-590; valve"
-  expect verdict_on_sidewall("26 x 1 3/4 EA?") == "47-571 labeled ETRTO 47-571; EA?"
-  expect verdict_on_sidewall("28 x 1, 75 psi") == "25-622 labeled ETRTO 25-622; 75 psi"
+  expect answer(:sidewall, "26 x 1 3/8 valve 35mm") == "37-590 labeled ETRTO 37-590; valve"
+  expect answer(:sidewall, "26 x 1 3/4 EA?") == "47-571 labeled ETRTO 47-571; EA?"
+  expect answer(:sidewall, "28 x 1, 75 psi") == "25-622 labeled ETRTO 25-622; 75 psi"
 }
 
 test "a number that's neither a size nor a pressure that's set off refuses the sidewall" {
@@ -337,71 +327,73 @@ test "a number that's neither a size nor a pressure that's set off refuses the s
     ("700x25C 60 TPI", "700x25C 60"),
     ("26 x 1.75 55 lbs", "26 x 1.75 55"),
   )
-  expect sidewall_of(typed) fails :unreadable("{named}")
+  expect answer(:sidewall, typed) fails :unreadable("{named}")
 }
 
 test "sew-up with a non-breaking hyphen is skipped as a word" {
-  expect verdict_on_sidewall("700x23C sew\u{2011}up")
-    == "23-622 labeled ETRTO 23-622; sew\u{2011}up"
+  expect answer(:sidewall, "700x23C sew\u{2011}up") == "23-622 labeled ETRTO 23-622; sew\u{2011}up"
 }
 
 test "a tubular gets no label, but a tubeless tire does" {
-  expect sidewall_of("Vittoria 700x23C Sew-Up") fails :unreadable("700x23C Sew-Up")
-  expect sidewall_of("700x23C tubulars") fails :unreadable("700x23C tubulars")
-  expect sidewall_of("Boyau; 700x23C") fails :unreadable("Boyau")
-  expect verdict_on_sidewall("700x23C tubeless") == "23-622 labeled ETRTO 23-622; tubeless"
+  expect answer(:sidewall, "Vittoria 700x23C Sew-Up") fails :unreadable("700x23C Sew-Up")
+  expect answer(:sidewall, "700x23C tubulars") fails :unreadable("700x23C tubulars")
+  expect answer(:sidewall, "Boyau; 700x23C") fails :unreadable("Boyau")
+  expect answer(:sidewall, "700x23C tubeless") == "23-622 labeled ETRTO 23-622; tubeless"
 }
 
 test "a French letter that's joined to a word isn't skipped with it" {
   typed = each("650 x 35 B/TL", "650x35 b-Confort", "650 x 35 B.TL", "700x28 B/W")
-  expect sidewall_of(typed) fails :unreadable("{typed}")
+  expect answer(:sidewall, typed) fails :unreadable("{typed}")
 }
 
 test "such a word is skipped after a semicolon, or a marking that needs no letter" {
-  expect verdict_on_sidewall(each("700x28; B/W", "700x28C B/W", "28-622 B/W"))
+  expect answer(:sidewall, each("700x28; B/W", "700x28C B/W", "28-622 B/W"))
     == "28-622 labeled ETRTO 28-622; B/W"
-  expect verdict_on_sidewall("26 x 1.75 B/W") == "47-559 labeled ETRTO 47-559; B/W"
-  expect verdict_on_sidewall("650 x 35 Blackwall") == "37-590 labeled ETRTO 37-590; Blackwall"
+  expect answer(:sidewall, "26 x 1.75 B/W") == "47-559 labeled ETRTO 47-559; B/W"
+  expect answer(:sidewall, "650 x 35 Blackwall") == "37-590 labeled ETRTO 37-590; Blackwall"
 }
 
 test "CX is a word after a marking that's already whole" {
-  expect verdict_on_sidewall("Vittoria 700x23C CX 120 psi")
+  expect answer(:sidewall, "Vittoria 700x23C CX 120 psi")
     == "23-622 labeled ETRTO 23-622; Vittoria; CX; 120 psi"
-  expect verdict_on_sidewall("Vittoria 23-622 CX 700x23C")
+  expect answer(:sidewall, "Vittoria 23-622 CX 700x23C")
     == "23-622 labeled ETRTO 23-622; Vittoria; CX"
-  expect verdict_on_sidewall("26 x 1.75 DX 65 psi") == "47-559 labeled ETRTO 47-559; DX; 65 psi"
+  expect answer(:sidewall, "26 x 1.75 DX 65 psi") == "47-559 labeled ETRTO 47-559; DX; 65 psi"
 }
 
 test "CX is part of a marking that lacks its letter" {
-  expect verdict_on_sidewall("700 CX 28") == "28-622 labeled ETRTO 28-622"
-  expect sidewall_of("650 x 35 BX 65 psi") fails :unreadable("650 x 35 BX")
+  expect answer(:sidewall, "700 CX 28") == "28-622 labeled ETRTO 28-622"
+  expect answer(:sidewall, "650 x 35 BX 65 psi") fails :unreadable("650 x 35 BX")
 }
 
 test "a table's code such as ISO26 loads, but is a number when it's typed" {
   table = SizeTable.read("size,markings,codes\n47-559,26 x 1.75,\n47-406,20 x 1.75,ISO26")
-  expect describe(identify_sidewall(table, each("ISO26", "Kenda; ISO26")).verdict)
-    == "47-559 labeled ETRTO 47-559"
+  expect answer(:sidewall, "ISO26", table) == "47-559 labeled ETRTO 47-559"
+  expect answer(:sidewall, "Kenda; ISO26", table) == "47-559 labeled ETRTO 47-559; Kenda"
 }
 
 test "a code means every size on its rims, in a conflict too" {
   // The sample has two narrow sizes on the 571 mm rim, besides the one whose row has S-7.
-  expect verdict_on_sidewall("Schwinn 26 x 1.75 S-7")
+  expect answer(:sidewall, "Schwinn 26 x 1.75 S-7")
     == "26 x 1.75 is 47-559, but S-7 is 23-571 25-571 47-571 47-419; Schwinn"
 }
 
 test "a code that the table lacks is refused" {
-  expect sidewall_of("27 x 1 1/4 K35") fails :not_in_table(no_hint("K35"))
+  expect answer(:sidewall, "27 x 1 1/4 K35") fails :not_in_table(no_hint("K35"))
 
   table = SizeTable.read("size,markings\n37-590,26 x 1 3/8\n37-597,26 x 1 3/8")
   expect identify_sidewall(table, "26 x 1 3/8 EA3") fails :not_in_table(no_hint("EA3"))
 }
 
 test "a sidewall with no marking is blank" {
-  expect sidewall_of(each("", " ; ", "ETRTO", "Kenda 65 PSI", "Kenda (ISO) Sport")) fails :blank
+  expect answer(
+    :sidewall,
+    each("", " ; ", "ETRTO", "Kenda 65 PSI", "Kenda (ISO) Sport"),
+  ) fails :blank
 }
 
 test "a semicolon keeps a number apart from a word" {
-  expect sidewall_of("Kenda; 26").verdict == identify(example_table(), "26")
+  expect identify_sidewall(example_table(), "Kenda; 26").verdict == identify(example_table(), "26")
 }
 
 test "only a sidewall has words and codes" {
@@ -464,40 +456,4 @@ test "the codes to look for go by rim and then by row, once each and as first sp
   }
 
   expect codes_for(table_of(rows), "37-?") == expected.join(", ")
-}
-
-// The verdict, or else the marking that the table lacks and then its hint in brackets.
-fn answer_to(typed: Str, is_sidewall: Bool) -> Text {
-  {
-    if is_sidewall { verdict_on_sidewall(typed) } else { verdict_on(typed) }
-  } catch :not_in_table(unlisted) {
-    "{unlisted.marking} [{spell(unlisted.closest)}]"
-  }
-}
-
-test "a width that isn't listed is refused with the closest sizes, by either call" {
-  (typed, hint) = each(
-    ("26 x 1.90", "50-559"),
-    ("26x1,9", "50-559"),
-    ("28 x 1.30", "32-622 35-622"),
-    ("27.5 x 2.05", "50-584 54-584"),
-    ("26 x 2.05", "50-559 54-559"),
-    ("26 x 2.12", "57-559"),
-    ("29 x 2.35", "57-622"),
-    ("29 x 2.00", "54-622"),
-  )
-  expect answer_to(typed, is_sidewall: each(false, true)) == "{typed} [{hint}]"
-}
-
-test "other lines get the same answers as ever, with no hint" {
-  is_sidewall = each(false, true)
-  typed = each("29 x 2.36", "22 x 1.75", "26 x 1.90 x 2.10", "? x 1.90", "700x30C", "52-559")
-  expect answer_to(typed, is_sidewall) == "{typed} []"
-  expect answer_to("26 x 1.90; 50-559", is_sidewall) == "26 x 1.90 []"
-  expect answer_to("26 x 1.95", is_sidewall) == "50-559 labeled ETRTO 50-559"
-}
-
-test "a sidewall's words and pressures leave its hint, but a code takes it away" {
-  expect answer_to("Kenda 26 x 1.90 40-65 PSI", is_sidewall: true) == "26 x 1.90 [50-559]"
-  expect answer_to(each("26 x 1.90 S-7", "S-7 26 x 1.90"), is_sidewall: true) == "26 x 1.90 []"
 }

@@ -1,13 +1,10 @@
+import ./helpers { decimal, fraction, whole }
 import ./phrases
 
 fn read(text: Str) -> Marking? {
   [phrase] = phrases.split(text) else panic("each case is one phrase")
   parse(phrase.tokens)
 }
-
-fn whole(value: Inches) -> InchMeasure { InchMeasure { notation: :whole, value } }
-fn decimal(value: Inches) -> InchMeasure { InchMeasure { notation: :decimal, value } }
-fn fraction(value: Inches) -> InchMeasure { InchMeasure { notation: :fractional, value } }
 
 fn inch(diameter: Inches?, widths: [InchMeasure]) -> Marking? { :inch(Inch { diameter, widths }) }
 

@@ -1,8 +1,7 @@
+import ./helpers { decimal, fraction, whole }
 import ./tube_text { parse_all }
 
 fn span(low: Millimeters, high: Millimeters) -> Span { Span { low, high } }
-fn decimal(value: Inches) -> InchMeasure { InchMeasure { notation: :decimal, value } }
-fn fraction(value: Inches) -> InchMeasure { InchMeasure { notation: :fractional, value } }
 
 fn only(marking: TubeMarking) -> List<TubeMarking>? { [marking] }
 
@@ -65,12 +64,11 @@ test "a range has room for the widest tire" {
 }
 
 test "inch ranges" {
-  one = InchMeasure { notation: :whole, value: 1 }
   expect parse_all("26 x 1.75-2.125") == inch([26], [decimal(1.75), decimal(2.125)])
   expect parse_all("27.5/29 x 2,1 / 2,4") == inch([27.5, 29], [decimal(2.1), decimal(2.4)])
   expect parse_all("26 x 1,1/2,125") == inch([26], [decimal(1.1), decimal(2.125)])
   expect parse_all("27 x 1-1/8-1-1/4") == inch([27], [fraction(1.125), fraction(1.25)])
-  expect parse_all("27 x 1-1 1/4") == inch([27], [one, fraction(1.25)])
+  expect parse_all("27 x 1-1 1/4") == inch([27], [whole(1), fraction(1.25)])
   expect parse_all("26 x 1-3/8") == inch([26], [fraction(1.375)])
   expect parse_all("28 x 1 5/8 x 1 3/8")
     == only(:three_part(Inch { diameter: 28, widths: [fraction(1.625), fraction(1.375)] }))
@@ -113,7 +111,7 @@ test "an x between any other two widths makes one size" {
     ("1 1/2", fraction(1.5)),
     ("1.75", decimal(1.75)),
     ("1 3/4", fraction(1.75)),
-    ("2", InchMeasure { notation: :whole, value: 2 }),
+    ("2", whole(2)),
     ("2.125", decimal(2.125)),
   ]
   ((first_text, first), (second_text, second)) = (each(widths), each(widths))
@@ -124,9 +122,8 @@ test "an x between any other two widths makes one size" {
 }
 
 test "a long series of widths is kept as its ends and its notations" {
-  two = InchMeasure { notation: :whole, value: 2 }
   expect parse_all("26/29 x 1.5/{"1.75/".repeat(1000)}2/2.1/2.125")
-    == inch([26, 29], [decimal(1.5), two, decimal(2.125)])
+    == inch([26, 29], [decimal(1.5), whole(2), decimal(2.125)])
 }
 
 test "a box may have several markings" {

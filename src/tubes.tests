@@ -1,4 +1,4 @@
-import ./examples { example_table, spell }
+import ./helpers { example_table, spell }
 import ./sizes { Millimeters }
 
 fn fit(width: Millimeters, rim: Millimeters, tube: Str) -> Fit {
