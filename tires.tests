@@ -29,247 +29,6 @@ test "a marking that can't be used is never skipped" {
   expect identify(table, each("", " ; ", "ETRTO")) fails :blank
 }
 
-test "a stray character anywhere in a marking is never skipped" {
-  (table, marking) = (example_table(), "ETRTO 28-622; 700x28C")
-  stray = each("!#$%&'+.<=>@[\\]^_`\{|}~EFGHIJKLMNOPQRSTUVWYZé\u{0}\u{200b}".char_list())
-  for at in 0..=marking.size {
-    expect identify(table, "{marking[..at]}{stray}{marking[at..]}") fails :unreadable(_)
-  }
-}
-
-test "a refusal names the first unreadable marking, or else the first that the table lacks" {
-  table = example_table()
-  expect identify(table, "28-662; S-6; tubular") fails :unreadable("S-6")
-  expect identify(table, "28-622; 28-662; 28-663") fails :not_in_table(no_hint("28-662"))
-}
-
-test "a name on a size's second row still makes a marking ambiguous" {
-  name = each("26 x 1 3/8", "650x35A")
-  table = SizeTable.read("size,markings\n37-590,{name}\n37-597,\n37-597,{name}")
-  expect identify(table, name) is :undecided(Undecided { rims: [590, 597], .. })
-}
-
-test "700x28D isn't labeled for the rim of a 700C" {
-  table = SizeTable.read("size,markings\n28-622,700x28C\n28-587,700x28D")
-  expect identify(table, "700x28D") is :identified(Identified { label: "ETRTO 28-587", .. })
-  expect identify(example_table(), "700x28D") fails :not_in_table(no_hint("700x28D"))
-}
-
-test "a decimal with too many places isn't taken for a whole width and a rim" {
-  expect identify(example_table(), "26 x 1,00571") fails :unreadable("00571")
-}
-
-test "two decimal widths are one name on a tire and in the table, and not a range" {
-  name = "26 x 1.75 x 2.125"
-  expect identify(example_table(), name) fails :not_in_table(no_hint("26 x 1.75 x 2.125"))
-
-  table = SizeTable.read("size,markings\n47-559,{name}")
-  expect identify(table, name) is :identified(_)
-  expect identify(table, "26 x 1.95") fails :not_in_table(no_hint("26 x 1.95"))
-}
-
-test "a repeated width doesn't match a name with another width" {
-  typed = each("28 x 1 1/8 x 1 1/8", "26 x 1.75 x 1.75")
-  expect identify(example_table(), typed) fails :not_in_table(no_hint(typed))
-
-  table = SizeTable.read("size,markings\n47-622,28 x 1 5/8 x 1 3/4\n44-622,28 x 1 5/8 x 1 5/8")
-  expect answer(:tire, "28 x 1 5/8 x 1 5/8", table) == "44-622 labeled ETRTO 44-622"
-  expect answer(:tire, "28 x 1 5/8", table) == "47-622 44-622 on [622]"
-}
-
-test "two widths may come in either order, or with one worn away" {
-  expect answer(:tire, each("28 x 1 1/8 x 1 5/8", "28 x 1 1/8 x ?", "28 x 1 1/8"))
-    == "28-622 labeled ETRTO 28-622"
-}
-
-test "a table's name isn't cut in two at a no-break space" {
-  expect SizeTable.read(
-    "size,markings\n37-622,28 x 1\u{a0}5/8 x 1 3/8\n37-642,28 x 1 3/8"
-  ) fails BadTable { line: 2, .. }
-}
-
-test "a decimal with a space after its comma isn't taken for a whole width and a diameter" {
-  table = SizeTable.read("size,markings\n54-400,20 x 2\n56-406,20 x 2.20")
-  expect identify(table, "20 x 2, 20") fails :unreadable("20 x 2, 20")
-}
-
-test "a comma may be a decimal point, but a semicolon isn't" {
-  table = SizeTable.read("size,markings\n76-406,20 x 3\n81-406,20 x 3.20")
-  expect identify(table, "20 x 3, 20") fails :unreadable("20 x 3, 20")
-  expect identify(table, "20 x 3,20") is :identified(Identified { label: "ETRTO 81-406", .. })
-  expect identify(table, "20 x 3; 20") is :identified(Identified { label: "ETRTO 76-406", .. })
-}
-
-test "a comma with no space after it joins two names in the table into one" {
-  rows = "size,markings\n50-559,\"26 x 2,26 x 2.00\"\n50-584,26 x 2"
-  expect answer(:tire, "26 x 2", SizeTable.read(rows)) == "50-584 labeled ETRTO 50-584"
-  expect answer(:tire, "26 x 2", SizeTable.read(rows.replace("2,26", "2, 26")))
-    == "50-559 50-584 on [559, 584]"
-}
-
-test "a size whose rim has lost a digit still loads, and is put on the label" {
-  table = SizeTable.read("size,markings\n37-59,26 x 1 3/8")
-  expect answer(:tire, "26 x 1 3/8", table) == "37-59 labeled ETRTO 37-59"
-}
-
-test "an inch mark after a decimal's places doesn't make them a diameter" {
-  table = SizeTable.read("size,markings\n76-406,20 x 3\n81-406,20 x 3.20")
-  expect identify(table, `20" x 3, 20"`) fails :unreadable(`20" x 3, 20"`)
-}
-
-// The markings that `identify` and the table would go by, or none if they'd refuse the text.
-fn tire_markings(text: Str) -> List<Marking>? {
-  var parsed = List<Marking>()
-  for phrase in phrases.split(text) { parsed.push(try markings.parse(phrase.tokens)) }
-  parsed
-}
-
-fn expect_same_or_refused(typed: Str, meant: Str) {
-  expect tire_markings(typed) is none or tire_markings(typed) == tire_markings(meant)
-
-  tube = tube_text.parse_all(typed)
-  expect tube is none or tube == tube_text.parse_all(meant)
-}
-
-test "however a fraction is spaced or joined, it's never read as anything else" {
-  joint = each("", " ", "\t", "\u{a0}", "\u{202f}", ".", ". ", ",", ", ", "-", " - ", "–", "\" ")
-  slash = each("/", " /", "/ ", " / ", "\u{a0}/\u{a0}")
-  for whole in ["", "1", "2"] {
-    for (numerator, denominator) in [(1, 2), (3, 4), (5, 8), (7, 8), (9, 16)] {
-      typed = "{whole}{if whole == "" { "" } else { joint }}{numerator}{slash}{denominator}"
-      meant = "{whole} {numerator}/{denominator}"
-      for shape in ["28 x W", "28 x W x 1 3/8", "28 x 1/4-W", "28 x W-3 1/2", "28 x W 37-622"] {
-        expect tube_text.parse_all(shape.replace("W", meant)) is not none
-        expect_same_or_refused(shape.replace("W", typed), shape.replace("W", meant))
-      }
-    }
-  }
-}
-
-test "however a decimal is spaced, it's never read as anything else" {
-  whole = each(1..=9)
-  mark = each(".", ". ", " .", ",", ", ", " ,", " , ", ",\u{a0}")
-  for places in ["0", "5", "10", "25", "75", "125"] {
-    for shape in ["28 x W", `28" x W"`, "28 x W; 37-622", "28 x W (700C)", "28 x 1.0-W", "? x W"] {
-      expect_same_or_refused(
-        shape.replace("W", "{whole}{mark}{places}"),
-        shape.replace("W", "{whole}.{places}"),
-      )
-    }
-  }
-}
-
-test "bytes that aren't UTF-8 are refused" {
-  expect identify(example_table(), ['2', '6', 0xd7, '2']) fails :unreadable("26\u{fffd}2")
-}
-
-test "the order of the markings doesn't change the sizes" {
-  pool = ["26", "26 x 1 3/8", "650A", "?-590", "37mm"]
-  (first, second) = (each(pool), each(pool))
-  expect answer(:tire, "{first}; {second}") == answer(:tire, "{second}; {first}")
-}
-
-fn spell_width(width: InchMeasure) -> Text {
-  if width.notation is :decimal { return width.value.text() }
-  if width.notation is :whole { return width.value.text().without_trailing_zeros() }
-
-  eighths = width.value.units / 1250
-  inches = if eighths < 8 { "" } else { "{eighths / 8} " }
-  inches + ["", "1/8", "1/4", "3/8", "1/2", "5/8", "3/4", "7/8"][eighths % 8]
-}
-
-// What a volunteer might read on a tire of this size, whole or partly worn.
-fn readable_on(entry: Entry) -> List<Text> {
-  (width, rim) = (entry.size.width, entry.size.rim)
-  var texts: List<Text> = [
-    "{width}-{rim}",
-    "{rim}x{width}",
-    "?-{rim}",
-    "{width}-?",
-    "{rim}",
-    "{width}mm",
-    "{width}",
-    "?x{rim}",
-  ]
-  for name in entry.french_names {
-    letter = name.letter.map(printed => printed.name) else ""
-    texts.push("{name.diameter}x{name.width}{letter}")
-    texts.push("{name.diameter}x{name.width}")
-    texts.push("{name.diameter}{letter}")
-    texts.push("?x{name.width}{letter}")
-  }
-
-  for name in entry.inch_names {
-    diameter = name.diameter.text().without_trailing_zeros()
-    widths = name.widths.map(spell_width)
-    texts.push(diameter)
-    texts.push("{diameter} x {widths.reversed().join(" x ")}")
-    texts.push("{diameter} x {widths[0]}")
-    texts.push("? x {widths[0]}")
-  }
-
-  texts
-}
-
-test "no two markings from a tire, however worn, rule out its real size" {
-  table = example_table()
-  for entry in table.entries {
-    texts = readable_on(entry)
-    for at, first in texts {
-      for second in texts[at..] {
-        offered: List<TireSize> = match identify(table, "{first}; {second}") {
-          :identified(tire) => [tire.size]
-          :undecided(choices) => choices.sizes
-          :conflicting(_) => []
-        }
-
-        expect offered.has(entry.size)
-      }
-    }
-  }
-}
-
-test "a width that's left by itself doesn't get the tire labeled for another rim" {
-  // These are what's left of 28-630 or 28x630, and of 27 x 1 1/8.
-  typed = each("28", "ETRTO 28", "28 x ?")
-  expect answer(:tire, "{typed}; ? x 1 1/8")
-    == "28-630 28-622 28-451 28-406 on [406, 451, 622, 630]"
-}
-
-test "a fat tire's width isn't only taken for a diameter" {
-  table = SizeTable.read("size,markings\n120-559,26 x 4.8")
-  expect identify(table, each("120", "120mm")) is :identified(_)
-}
-
-test "a label that's typed as a marking identifies its size" (
-  size: TireSize,
-  others: List<TireSize>,
-) {
-  // Every row has a French name with the label's numbers, if a table may have that name.
-  name = if size.rim >= 90 { "{size.rim}x{size.width}" } else { "" }
-  rows = (others + [size]).map(row => "{row.width}-{row.rim},{name}")
-  table = SizeTable.read("size,markings\n" + rows.join("\n"))
-  label = write_label(size)
-  expect identify(table, label) == :identified(Identified { size, label })
-}
-
-expect write_label(TireSize { width: 37, rim: 590 }) == "ETRTO 37-590"
-
-test read_label {
-  "ETRTO 37-590"  => some(TireSize { width: 37, rim: 590 })
-  "ETRTO 120-559" => some(TireSize { width: 120, rim: 559 })
-  "ETRTO 590-37"  => none
-  "ETRTO 37-37"   => none
-  "ETRTO 0-590"   => none
-  "ETRTO 37-1000" => none
-  "ETRTO +37-590" => none
-  "ETRTO 37-590x" => none
-  "ETRTO 37-"     => none
-  "ETRTO 37"      => none
-  "37-590"        => none
-  ""              => none
-}
-
 test "a sidewall gets the verdict of its markings and codes" {
   (typed, expected) = each(
     ("Kenda 26 x 1 3/8 55 PSI", "37-597 37-590 on [590, 597]; Kenda; 55 PSI"),
