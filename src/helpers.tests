@@ -2,6 +2,8 @@
 
 import ../tires { identify, identify_sidewall }
 import ./inches { InchMeasure, Inches }
+import ./markings
+import ./sidewalls
 import ./size_table { SizeTable }
 import ./sizes { TireSize }
 import ./verdicts { Unlisted, Verdict }
@@ -38,3 +40,16 @@ fn describe(verdict: Verdict) -> Text {
 }
 
 pub fn no_hint(marking: Str) -> Unlisted { Unlisted { marking, closest: [] } }
+
+// A sidewall's markings, with a ! after each that's unreadable, and then in brackets what's
+// skipped.
+pub fn sorted_out(text: Str) -> Text {
+  sidewall = sidewalls.read(text)
+  found = sidewall.markings.map(phrase => if markings.parse(phrase.tokens) is none {
+    "{phrase.text}!"
+  } else {
+    phrase.text
+  })
+
+  (found + sidewall.ignored.map(skipped => "[{skipped}]")).join(" | ")
+}

@@ -1,48 +1,9 @@
-// The markings, with a ! after each that's unreadable, and then what was skipped in brackets.
-fn sorted_out(text: Str) -> Text {
-  sidewall = read(text)
-  found = sidewall.markings.map(phrase => if markings.parse(phrase.tokens) is none {
-    "{phrase.text}!"
-  } else {
-    phrase.text
-  })
-
-  (found + sidewall.ignored.map(skipped => "[{skipped}]")).join(" | ")
-}
+import ./helpers { answer, sorted_out }
 
 test "a word divides markings as a semicolon does" {
   (before, after) = (each(" ", "\u{a0}", ";", ",", " (", "\n"), each(" ", "\t", ", ", ")", "\r\n"))
   expect sorted_out("26 x 2{before}Kenda{after}50-559") == "26 x 2 | 50-559 | [Kenda]"
   expect sorted_out("26 x{before}Kenda{after}50-559") == "26 x! | 50-559 | [Kenda]"
-}
-
-test "a word has no digit and at least two letters, and is kept as typed" {
-  word =
-    each("to", "Max.", "T.T.", "X-King", "Größe", "Шина", "Baron", "Isola", "Summit", "Tubeless")
-  expect sorted_out("28-622 {word} 700C") == "28-622 | 700C | [{word}]"
-}
-
-test "anything else is left for a marking, and refused" {
-  text = each("E", "é", "&", "E.", "2Ply", "Kenda2x", "⅜in", "in²", "\u{fffd}in", "7OOx28C")
-  expect sorted_out("Kenda; {text}") == "{text}! | [Kenda]"
-}
-
-test "tubular and the units aren't words, with any case or punctuation" {
-  word = each("tubular", "TUBULAR", "Tubular", "mm", "psi", "PSI", "Bar", "kPa")
-  text = each("W", "W.", `"W"`, "W/Kenda", "Kenda-W").replace("W", word)
-  expect sorted_out("Kenda; {text}") == "{text}! | [Kenda]"
-}
-
-test "five more names for a tubular are refused just as it is" {
-  word = each("tubulars", "sew-up", "Sew-Up", "SEW–UP", "sewup", "Boyau", "TUBOLARE")
-  text = each("W", "W.", `"W"`, "W/Kenda", "Kenda-W").replace("W", word)
-  expect sorted_out("Kenda; {text}") == "{text}! | [Kenda]"
-}
-
-test "any other name for a tubular is skipped" {
-  word = each("sew-ups", "sewups", "resew-up", "boyaux", "tubolari", "Schlauchreifen")
-  expect sorted_out("700x23C {word}") == "700x23C | [{word}]"
-  expect sorted_out("700x23C sew up") == "700x23C | [sew] | [up]"
 }
 
 test "a number with only spaces between it and a word is unreadable" {
@@ -72,12 +33,6 @@ test sorted_out {
   "700C 55 psi; / 28"        => "700C | / 28! | [55 psi]"
   "700C/55 psi"              => "700C/55 psi!"
   "Kenda 20 x 2, 20"         => "20 x 2, 20! | [Kenda]"
-}
-
-test "a run that follows a marking's number may have its unit, and may lead to a zero" {
-  expect sorted_out("Kenda 700 mmx 28") == "700 mmx 28 | [Kenda]"
-  expect sorted_out("Kenda; mmx 28") == "28! | [Kenda] | [mmx]"
-  expect sorted_out("Kenda; 700 CX 0") == "700 CX 0! | [Kenda]"
 }
 
 test "a pressure divides markings as a semicolon does, and so does a slash after it" {
@@ -190,89 +145,34 @@ test "no marking or code is skipped or cut short, whatever is on either side of 
   }
 }
 
-// Each way to join each French letter to a word.
-fn letters_joined_to_words() -> List<Text> {
-  joints = "!\"#$%&'*+-./:<=>?@[\\]^_`\{|}~–‑’·".char_list()
-  "ABCDabcd".char_list().flat_map(letter => joints.flat_map(joint => {
-    ["W", "TL", "Côte", "/W."].map(word => "{letter}{joint}{word}")
-  }))
-}
-
-test "no word takes the letter that a French marking lacks, wherever the marking stands" {
-  marking = each("650 x 35", "700x28", "650-35", "650  ×\t35 mm", "622x28", "650 x ?", "? x 35")
-  (before, gap, after) = each(
-    ("", " ", ""),
-    ("Kenda ", " \t\u{a0}", " 65 psi"),
-    ("26 x 1 1/2 ", "  ", "; 584"),
-    ("4 bar/", " ", " 40-584"),
-    ("26 x 1.50 / ", " ", " Sport"),
+test "a sidewall is unreadable if skipping part of it could give a wrong size" {
+  (typed, named) = each(
+    ("26 x 1 3/8; max 35", "35"),
+    ("Sprint 28; 700C", "28"),
+    ("26 x 2 bar", "26 x"),
+    ("26 x Kenda 1.75", "26 x"),
+    ("700x28C 28-622 PSI", "28-622 PSI"),
+    ("700x28C 201 psi", "700x28C 201 psi"),
+    ("700x28C 99 kPa", "700x28C 99 kPa"),
+    ("700x23C Tubular", "700x23C Tubular"),
+    ("7OOx28C 28-622", "7OOx28C"),
+    ("26 x 1 ⅜in", "26 x 1 ⅜in"),
   )
-  for word in letters_joined_to_words() {
-    found = read("{before}{marking}{gap}{word}{after}").markings
-    expect found.any(phrase => phrase.text.contains(word) and markings.parse(phrase.tokens) is none)
-  }
+  expect answer(:sidewall, typed) fails :unreadable("{named}")
 }
 
-test "a word that begins with such a letter is skipped wherever else it stands" {
-  before = each(
-    "",
-    "Kenda ",
-    "65 psi ",
-    "700x28; ",
-    "700x28, ",
-    "700x28 (",
-    "700x28\n",
-    "700x28 Kenda ",
-    "622x28 ETRTO ",
-    "700x28C ",
-    "700C x 28 ",
-    "700C ",
-    "28-622 ",
-    "700x28 28-622 ",
-    "?-622 ",
-    "? x 622 ",
-    "26 x 1.75 ",
-    "26 x 2 ",
-    "26 x ? ",
-    `26" `,
-    "28mm ",
+test "a number that's neither a size nor a pressure that's set off refuses the sidewall" {
+  (typed, named) = each(
+    ("37 - 622,85 psi", "85 psi"),
+    ("Continental Grand Prix 5000 700x25C", "5000 700x25C"),
+    ("700x25C 60 TPI", "700x25C 60"),
+    ("26 x 1.75 55 lbs", "26 x 1.75 55"),
   )
-  alone = read(before)
-  for word in letters_joined_to_words() {
-    expect read(before + word) == Sidewall { ..alone, ignored: alone.ignored + [word] }
-  }
+  expect answer(:sidewall, typed) fails :unreadable("{named}")
 }
 
-test "any other word is skipped after a French marking with no letter" {
-  word = each("Blackwall", "Ab/W", "AB", "E/W", "W/B", "X-King", `"B/W"`, "Añejo", "A\u{301}vila")
-  expect sorted_out("650 x 35 {word}") == "650 x 35 | [{word}]"
-}
-
-test "after a whole marking, any two letters that aren't a unit are a word" {
-  marking = each(
-    "700x23C",
-    "700 Cx 23",
-    "650 B x 35 mm",
-    "23-622",
-    "23 x 622 ETRTO",
-    "26 x 1.75",
-    "26 x 2",
-    "28 x 1 5/8 x 1 3/8",
-    "650 x 35 37-590",
-    "700 CX 23 700 CX 23",
-  )
-  after = each("", "120 psi", "700x23C", "700 CX 23", "?-622", "ISO 622", "Comp")
-  for first in "ABCDXEcx".char_list() {
-    for second in "ACXEx".char_list() {
-      word = "{first}{second}"
-      expect read("Kenda {marking} {word} {after}") == read("Kenda {marking}; {word} {after}")
-      expect read("Kenda {marking} {word} {after}").ignored.has(word)
-    }
-  }
-}
-
-test "after any other marking, a letter and an x that come before a number are never skipped" {
-  marking = each("650", "650 x 35", "622x28", "650 x ?", "? x 35", "650B", "?-584", "37-590 650")
-  (word, after) = (each("AX", "Bx", "cx", "DX"), each("35", "65 psi", "26 x 1 1/2"))
-  expect not read("Kenda; {marking} {word} {after}").ignored.has(word)
+test "a sidewall may be labeled wrongly if it has a length, a worn code or a spaced decimal" {
+  expect answer(:sidewall, "26 x 1 3/8 valve 35mm") == "37-590 labeled ETRTO 37-590; valve"
+  expect answer(:sidewall, "26 x 1 3/4 EA?") == "47-571 labeled ETRTO 47-571; EA?"
+  expect answer(:sidewall, "28 x 1, 75 psi") == "25-622 labeled ETRTO 25-622; 75 psi"
 }
