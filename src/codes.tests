@@ -8,7 +8,7 @@ test "case, dots and dashes don't count" {
   expect Code.read(each("ea3", "E.A.3", "E.A.3.", "Ea-3", "EA–3", "-EA3")) == Code.read("EA3")
 }
 
-test "any other difference makes another code" {
+test "codes with different letters or digits are different" {
   spellings = ["EA3", "EA1", "E3A", "E3", "E03", "E30", "EA30", "FA3", "EO3", "ZZZZZ9"]
   expect Set.of(spellings.filter_map(spelling => Code.read(spelling))).size == spellings.size
 }

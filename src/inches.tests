@@ -48,7 +48,7 @@ test "a measure ends where the rest of a range begins" {
   expect first_measure("1.1/2.1") == (InchMeasure { notation: :decimal, value: 1.1 }, "/2.1")
 }
 
-test "anything else is left unread, and is never rounded" {
+test "what isn't a fraction or a decimal is left unread, and is never rounded" {
   text =
     each("", "26", "13/8", "1 2/3", "1 1/0", "14/16", "1-1 1/4", "1.", "0.0", "100.5", "1.75001")
   expect first_measure(text) == (none, text)

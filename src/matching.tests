@@ -15,7 +15,7 @@ test "widths of equal value in different notations mean different rims" {
   expect sizes_for("26 x 1.0") == "25-559" and sizes_for("26 x 1") == "25-571 25-559"
 }
 
-test "another notation isn't tried even when the table has nothing else" {
+test "a width isn't matched in another notation, even if the table has no other" {
   expect sizes_for(each("26 x 1.375", "27 x 1.25", "24 x 1 3/4", "27 x 1.0", "27.5 x 2")) == ""
 }
 

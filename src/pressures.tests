@@ -23,7 +23,7 @@ test "each number is within its unit's limits" {
   }
 }
 
-test "nothing else is a pressure" {
+test "a pressure needs well-formed numbers and a unit, and has to be set off" {
   text = each(
     "",
     "psi",

@@ -48,7 +48,7 @@ test "a spaced dash divides markings if a whole number and an x follow it" {
   expect sorted_out("{first}{dash}{second}") == "{first} | {second}"
 }
 
-test "no other dash or slash divides them" {
+test "no dash or slash divides markings that lack the spaces, the whole number or the x" {
   text = each("700C - 37-622", "700C - 27.5 x 2", "700C -700x35C", "700C- 700x35C", "700C / 28")
   expect sorted_out("55 psi; {text}") == "{text}! | [55 psi]"
 }

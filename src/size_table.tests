@@ -104,7 +104,7 @@ test "wherever two ditto marks stand, the table is refused at the row with the f
   }
 }
 
-test "a carriage return by itself can't hide a row either" {
+test "a carriage return by itself can't hide a row" {
   expect refusal("size,markings,note\n37-590,26 x 1 3/8,\"\r37-597,26 x 1 3/8,\"")
     == "2: {hidden_rows}"
 }
@@ -143,7 +143,7 @@ test "a French name's diameter is at least 90 mm" {
   expect refusal("size,markings\n28-622,90x28C") == "accepted"
 }
 
-test "a diameter that has lost its point still loads if it's large enough" {
+test "an inch diameter that has lost its point loads if it's as large as a French one" {
   expect refusal("size,markings\n50-584,275 x 2") == "accepted"
 }
 

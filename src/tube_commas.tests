@@ -64,7 +64,7 @@ test "a comma divides markings if an x, a dash or a letter comes after its next 
   expect parse_all("{first};{second}") is some(found) and parse_all("{first},{second}") == found
 }
 
-test "another comma may come straight after the decimal" {
+test "a dividing comma may come straight after a decimal that has one" {
   second = each("100-559", "100/120-559", "559x100", "26 x 4")
   expect parse_all("26 x 3/4.8; {second}") is some(found)
     and parse_all("26 x 3/4,8,{second}") == found

@@ -106,7 +106,7 @@ test "an x between two decimals, the smaller first, means what a dash does" {
   }
 }
 
-test "an x between any other two widths makes one size" {
+test "an x between two widths makes one size, unless they're rising decimals" {
   widths: List<(Text, InchMeasure)> = [
     ("1 1/2", fraction(1.5)),
     ("1.75", decimal(1.75)),

@@ -82,7 +82,7 @@ test "however its ends are joined, a decimal range suits the decimals in it and 
   }
 }
 
-test "any other two widths with an x between them are one size" {
+test "two widths with an x between them suit one size, unless they're rising decimals" {
   expect fit(47, 559, "26 x 1.75 x 2") == :suitable
   expect fit(50, 559, "26 x 1.75 x 2") == :unsuitable
   expect fit(each(47, 50), 559, "26 x 2.125 x 1.75") == :unsuitable

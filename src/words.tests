@@ -8,7 +8,7 @@ test "a word has no digit and at least two letters, and is kept as typed" {
   expect sorted_out("28-622 {word} 700C") == "28-622 | 700C | [{word}]"
 }
 
-test "anything else is left for a marking, and refused" {
+test "a run with a digit, or fewer than two letters, is left for a marking and refused" {
   text = each("E", "é", "&", "E.", "2Ply", "Kenda2x", "⅜in", "in²", "\u{fffd}in", "7OOx28C")
   expect sorted_out("Kenda; {text}") == "{text}! | [Kenda]"
 }
@@ -21,7 +21,7 @@ test "the six names for a tubular and the units aren't words, with any case or p
   expect sorted_out("Kenda; {text}") == "{text}! | [Kenda]"
 }
 
-test "any other name for a tubular is skipped" {
+test "a name for a tubular that isn't one of the six is skipped" {
   word = each("sew-ups", "sewups", "resew-up", "boyaux", "tubolari", "Schlauchreifen")
   expect sorted_out("700x23C {word}") == "700x23C | [{word}]"
   expect sorted_out("700x23C sew up") == "700x23C | [sew] | [up]"
@@ -43,7 +43,7 @@ test "a French letter that's joined to a word isn't skipped with it" {
   expect answer(:sidewall, typed) fails :unreadable("{typed}")
 }
 
-test "such a word is skipped after a semicolon, or a marking that needs no letter" {
+test "B/W is skipped after a semicolon, or a marking that needs no letter" {
   expect answer(:sidewall, each("700x28; B/W", "700x28C B/W", "28-622 B/W"))
     == "28-622 labeled ETRTO 28-622; B/W"
   expect answer(:sidewall, "26 x 1.75 B/W") == "47-559 labeled ETRTO 47-559; B/W"
@@ -73,7 +73,7 @@ test "no word takes the letter that a French marking lacks, wherever the marking
   }
 }
 
-test "a word that begins with such a letter is skipped wherever else it stands" {
+test "a word with a lone letter in front is skipped wherever no marking awaits one" {
   before = each(
     "",
     "Kenda ",
@@ -103,7 +103,7 @@ test "a word that begins with such a letter is skipped wherever else it stands" 
   }
 }
 
-test "any other word is skipped after a French marking with no letter" {
+test "a word with no lone letter in front is skipped after a French marking that has none" {
   word = each("Blackwall", "Ab/W", "AB", "E/W", "W/B", "X-King", `"B/W"`, "Añejo", "A\u{301}vila")
   expect sorted_out("650 x 35 {word}") == "650 x 35 | [{word}]"
 }
@@ -144,7 +144,7 @@ test "after a whole marking, any two letters that aren't a unit are a word" {
   }
 }
 
-test "after any other marking, a letter and an x that come before a number are never skipped" {
+test "after a marking that isn't whole, a letter and an x before a number are never skipped" {
   marking = each("650", "650 x 35", "622x28", "650 x ?", "? x 35", "650B", "?-584", "37-590 650")
   (word, after) = (each("AX", "Bx", "cx", "DX"), each("35", "65 psi", "26 x 1 1/2"))
   expect not read("Kenda; {marking} {word} {after}").ignored.has(word)
