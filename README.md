@@ -171,7 +171,7 @@ These are proved, for any table and any text. The proofs on tires, hints and tub
 
 - No table or typed text makes the library panic, short of running out of memory.
 - Every label reads back as the same size.
-- A tire's marking keeps each of its numbers and letters, or is refused. Only spaces, ETRTO, ISO and the signs between markings are passed over.
+- A tire's marking keeps each of its numbers and letters, or is refused. Outside a sidewall, only spaces, ETRTO, ISO and the signs between markings are passed over.
 - An inch width keeps its notation, and only matches a name in that notation. Two widths only match a name with the same two, and a French letter only a name with that letter.
 - The sizes that are offered are exactly those on which every marking and code agrees. A rim is declared exactly when there's one such size, and it's never another rim than a marking such as `37-590` gives.
 - A bare number of two or three digits still matches every size that its whole marking did.
